@@ -1,0 +1,29 @@
+# Notes
+
+## Open questions about the spec
+
+1. **When does a certificate rely on a standard further up its chain?** We take the moment that the
+   standard was used. Say B was calibrated against A, then A passed a check, then a customer's gauge
+   was calibrated against B, and then A failed. Nothing is flagged, since A was good when B was
+   compared with it, and B can still be used.
+2. **Can work be entered late?** We assume not. A certificate or a check counts from when it's
+   recorded, and can't be backdated. A good check that's typed in a day late also vouches for that
+   day's work.
+3. **How far up does expiry reach?** All the way. If the certificate of A that B was calibrated on
+   has expired, B can't be used until it's calibrated again, even if A has a newer certificate. Some
+   labs only ask that A was in date when B was calibrated.
+4. **What does correcting a standard's certificate do to those built on it?** They keep their
+   figures and aren't flagged. But no new work is issued on a chain that holds a corrected
+   certificate, since its figures are known to be wrong. The spec doesn't list this refusal.
+
+## Rules that must always hold
+
+1. A certificate never understates its doubt. Its uncertainty is the root of the sum of the squares
+   of the technician's contributions and of each standard's own uncertainty.
+2. When a standard fails a check, every certificate that relied on it since its last good check is
+   flagged, however many standards lie between, and no other is.
+3. Nobody issues a certificate on a chain that's expired, flagged or circular.
+4. An issued certificate never changes or disappears, and nor does a check.
+5. A flag stays until the quality manager reviews it, and the review is kept for good.
+6. A customer reads only their own certificates.
+7. Only a technician issues a certificate, and only the quality manager records a check.
