@@ -1,0 +1,45 @@
+// The stored data, and the rules that every change has to follow. The tables are internal to this
+// folder, so a route only reaches them through functions that ask who is calling.
+import error
+import server/saved_state { Tx }
+import server/store
+import ./records { Person, Role }
+
+pub data PersonIndexes { token_hash: store.Index<Text> }
+
+pub PersonIndexes is store.Indexes<Text, Person> {
+  fn add_keys(edit self, _id: Text, person: Person) {
+    if person.token_hash is some(hash) { @token_hash.add_unique(hash) }
+  }
+}
+
+pub type State {
+  internal people: store.Table<Text, Person, store.InMemory, PersonIndexes> = store.Table(),
+}
+
+pub State is store.Tables
+
+pub const database = saved_state.Database<State>.new()
+
+// The id and the role of whoever holds the token with this hash.
+pub fn State.token_holder(self, hash: Str) -> (Text, Role)? {
+  (id, person) = try @people.find(it => it.token_hash, hash)
+  (id, person.role)
+}
+
+pub State is saved_state.Stored {
+  // A token may be revoked while a request that used it is still running.
+  fn check_caller(self, user: saved_state.AppUser, _now: Moment) {
+    hash = user.key_hash else return
+    if @token_holder(hash) is none { fail error.new(401, code: "token_revoked") }
+  }
+
+  // This runs after every change, whichever route made it. If a rule is broken, nothing is saved.
+  fn rules(before: State, after: State, edit tx: Tx) {
+    State { people } = after  // A new table won't compile until it's listed here.
+    is_manager = tx.role == Role.manager.level
+
+    manager_admits = people.all_changes(before.people, (_, _, _) => is_manager)
+    tx.guard_rule("only a manager decides who may sign in", manager_admits)
+  }
+}
