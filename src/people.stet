@@ -7,13 +7,23 @@ import server/verbs { Verbs }
 import ./lab/records { Name, Person, Role }
 import ./lab/register
 import ./lab/state { database }
+import ./paging { Listing, Paging, listing }
 
-pub fn add_routes(edit router: http.Router<Text>) { router.write("POST /people", add) }
+pub fn add_routes(edit router: http.Router<Text>) {
+  router.read("GET /people", list)
+  router.write("POST /people", add)
+  router.write("POST /people/:id/token", replace_token)
+  router.write("DELETE /people/:id/token", revoke_token)
+}
 
 data PersonView is Json { id: Text, name: Text, role: Role, has_token: Bool }
 
 fn view(id: Str, person: Person) -> PersonView {
   PersonView { id, name: person.name, role: person.role, has_token: person.token_hash is not none }
+}
+
+fn list(caller: Staff<Text>, request: Request, paging: Paging) -> Listing<PersonView> {
+  database.read(request, state => listing(register.people(state, caller, paging), view))
 }
 
 type GivenRole = Role where it is not :manager, "must be technician or customer"
@@ -29,4 +39,21 @@ fn add(caller: Staff<Text>, request: Request, new: NewPerson) -> Response {
   })
 
   response.with_token("token", token)
+}
+
+fn replace_token(caller: Staff<Text>, request: Request, id: Str) -> Response {
+  token = auth.new_token()
+  response = database.write(request, caller, (state, tx) => {
+    register.set_token(edit state, tx, id, codec.hex(token.hash))
+    http.json(201, json.object().put("id", id).finish())
+  })
+
+  response.with_token("token", token)
+}
+
+fn revoke_token(caller: Staff<Text>, request: Request, id: Str) -> Response {
+  database.write(request, caller, (state, tx) => {
+    register.set_token(edit state, tx, id, none)
+    http.empty(204)
+  })
 }

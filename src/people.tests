@@ -26,3 +26,30 @@ test "a token outlasts a crash, though it's never written to the disk" {
     expect count_writes_containing("Acme") > 0 and count_writes_containing(token) == 0
   })
 }
+
+test "the lab's staff can list people a page at a time, and customers can't" {
+  with_server(() => {
+    (ann, tom) = (admit("ann", "customer"), admit("tom", "technician"))
+    first = tom.client.get("/people?limit=1")
+    expect first.int_at("items.size") == 1 and first.text_at("items.0.id") == ann.id
+    second = tom.client.get("/people?limit=1&from={first.text_at("next")}")
+    expect second.text_at("items.0.role") == "technician" and second.json_at("next") == "null"
+    expect ann.client.get("/people").status() == 403
+  })
+}
+
+test "a token stops working once a manager revokes or replaces it" {
+  with_server(() => {
+    tom = admit("tom", "technician")
+    path = "/people/{tom.id}/token"
+    expect tom.client.post(path, "").status() == 403 and tom.client.delete(path).status() == 403
+
+    renewed = with_token("tom", manager().post(path, "").text_at("token"))
+    expect tom.client.get("/people").status() == 401 and renewed.get("/people").status() == 200
+
+    expect manager().delete(path).status() == 204
+    expect renewed.get("/people").status() == 401
+    expect manager().get("/people").json_at("items.0.has_token") == "false"
+    expect manager().delete("/people/nobody/token").status() == 404
+  })
+}
