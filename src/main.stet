@@ -13,9 +13,11 @@ import server/saved_state
 import ./lab/records { Role }
 import ./lab/state { database }
 import ./people
+import ./standards
 
 fn add_routes(edit router: http.Router<Text>) {
   people.add_routes(edit router)
+  standards.add_routes(edit router)
   router.health("/healthz", () => true)
 }
 

@@ -22,3 +22,8 @@ pub fn admit(name: Str, role: Str) -> Admitted {
   reply = manager().post("/people", json.object().put("name", name).put("role", role).finish())
   Admitted { id: reply.text_at("id"), client: with_token(name, reply.text_at("token")) }
 }
+
+// Returns the id of a new standard, which has no certificate yet.
+pub fn add_standard(name: Str) -> Text {
+  manager().post("/standards", json.object().put("name", name).finish()).text_at("id")
+}

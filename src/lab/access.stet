@@ -2,11 +2,11 @@
 import error
 import ./records { Role }
 
-pub type Action = admit_people
+pub type Action = admit_people | add_standard
 
 table may(role: Role, action: Action) -> Bool {
-  :manager | :admit_people => true
-  _        | _             => false
+  :manager | :admit_people or :add_standard => true
+  _        | _                              => false
 }
 
 // Fails with 403 unless the role that sign-in gave, as `level`, may take the action.

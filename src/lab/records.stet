@@ -11,3 +11,6 @@ pub table Role | level: Int {
 
 // A technician or a customer. Managers come from a setting, so no request can make one.
 pub data Person { name: Name, role: Role, token_hash: Text? } where role is not :manager
+
+// One of the lab's reference standards.
+pub data Standard { name: Name }

@@ -3,7 +3,7 @@
 import error
 import server/saved_state { Tx }
 import server/store
-import ./records { Person, Role }
+import ./records { Person, Role, Standard }
 
 pub data PersonIndexes { token_hash: store.Index<Text> }
 
@@ -15,6 +15,7 @@ pub PersonIndexes is store.Indexes<Text, Person> {
 
 pub type State {
   internal people: store.Table<Text, Person, store.InMemory, PersonIndexes> = store.Table(),
+  internal standards: store.Table<Text, Standard> = store.Table(),
 }
 
 pub State is store.Tables
@@ -36,10 +37,14 @@ pub State is saved_state.Stored {
 
   // This runs after every change, whichever route made it. If a rule is broken, nothing is saved.
   fn rules(before: State, after: State, edit tx: Tx) {
-    State { people } = after  // A new table won't compile until it's listed here.
+    // A new table won't compile until it's listed here.
+    State { people, standards } = after
     is_manager = tx.role == Role.manager.level
 
     manager_admits = people.all_changes(before.people, (_, _, _) => is_manager)
     tx.guard_rule("only a manager decides who may sign in", manager_admits)
+
+    standards_stay = standards.all_changes(before.standards, (_, _, row) => row is not none)
+    tx.guard_rule("a standard is never removed", standards_stay)
   }
 }
