@@ -10,6 +10,7 @@ import server/auth
 import server/config
 import server/http
 import server/saved_state
+import ./certificates
 import ./lab/records { Role }
 import ./lab/state { database }
 import ./people
@@ -18,6 +19,7 @@ import ./standards
 fn add_routes(edit router: http.Router<Text>) {
   people.add_routes(edit router)
   standards.add_routes(edit router)
+  certificates.add_routes(edit router)
   router.health("/healthz", () => true)
 }
 

@@ -13,10 +13,12 @@ pub fn add_routes(edit router: http.Router<Text>) {
   router.write("POST /standards", add)
 }
 
-data StandardView { id: Text, name: Text }
+data StandardView { id: Text, name: Text, certificate: Text? }
 StandardView is Json { writes_null = true }
 
-fn view(id: Str, standard: Standard) -> StandardView { StandardView { id, name: standard.name } }
+fn view(id: Str, standard: Standard) -> StandardView {
+  StandardView { id, name: standard.name, certificate: standard.certificate }
+}
 
 fn list(caller: Staff<Text>, request: Request, paging: Paging) -> Listing<StandardView> {
   database.read(request, state => listing(register.standards(state, caller, paging), view))

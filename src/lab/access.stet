@@ -1,12 +1,13 @@
 // Who may do what.
 import error
-import ./records { Role }
+import server/http { SignedIn }
+import ./records { Certificate, Role }
 
-pub type Action = admit_people | add_standard
+pub type Action = admit_people | add_standard | record_outside
 
 table may(role: Role, action: Action) -> Bool {
-  :manager | :admit_people or :add_standard => true
-  _        | _                              => false
+  :manager | :admit_people or :add_standard or :record_outside => true
+  _        | _ => false
 }
 
 // Fails with 403 unless the role that sign-in gave, as `level`, may take the action.
@@ -19,3 +20,14 @@ fn role_at(level: Int) -> Role {
 
   Role.all.first_where(role => role.level == level) else panic("sign-in only gives a Role's level")
 }
+
+// Who is reading. Only a caller who has signed in can be made into one.
+pub check Viewer { pub readonly id: Text, pub readonly role: Role }
+
+pub fn viewer_for(caller: SignedIn<Text>) -> Viewer {
+  claim result.id == caller.id and result.role.level == caller.role
+
+  Viewer { id: caller.id, role: role_at(caller.role) }
+}
+
+internal fn Viewer.may_read(self, _certificate: Certificate) -> Bool { @role is not :customer }

@@ -1,4 +1,6 @@
 // The rows that the lab keeps. A row's id is its key in state.stet, and isn't repeated here.
+import time { Date }
+import ./uncertainty { Uncertainty }
 
 pub type Name = Text where not it.is_blank() and it.size <= 200, "must be 1 to 200 bytes of text"
 
@@ -12,5 +14,40 @@ pub table Role | level: Int {
 // A technician or a customer. Managers come from a setting, so no request can make one.
 pub data Person { name: Name, role: Role, token_hash: Text? } where role is not :manager
 
-// One of the lab's reference standards.
-pub data Standard { name: Name }
+// One of the lab's reference standards. `certificate` is the one that new work relies on.
+pub data Standard { name: Name, certificate: Text? = none }
+
+// Units are compared exactly as they're spelled, and are never converted.
+pub type Unit = Text where not it.is_blank() and it.size <= 40, "must be 1 to 40 bytes of text"
+
+// What was measured, in the technician's words. Nothing is worked out from it.
+pub type Measurement = Text
+  where not it.is_blank() and it.size <= 4_000, "must be 1 to 4,000 bytes of text"
+
+pub data Contribution { source: Name, uncertainty: Uncertainty }
+
+// What a certificate is for.
+pub type Subject = standard(Text)
+
+// Another lab's certificate for one of our standards. Every chain begins with one of these.
+pub data Outside { lab: Name, number: Name }
+
+// It never changes once it's issued. It's in date until the end of `valid_until`, in UTC.
+pub data Certificate {
+  subject: Subject,
+  measurement: Measurement,
+  unit: Unit,
+  contributions: List<Contribution>,
+  uncertainty: Uncertainty,
+  outside: Outside?,
+  valid_until: Date,
+  issued_at: Moment,
+  issued_by: Text,
+}
+
+// The id that a subject's certificates are listed under.
+pub fn Subject.id(self) -> Str {
+  match self {
+    :standard(id) => id
+  }
+}

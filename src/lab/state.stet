@@ -3,7 +3,7 @@
 import error
 import server/saved_state { Tx }
 import server/store
-import ./records { Person, Role, Standard }
+import ./records { Certificate, Person, Role, Standard }
 
 pub data PersonIndexes { token_hash: store.Index<Text> }
 
@@ -13,9 +13,21 @@ pub PersonIndexes is store.Indexes<Text, Person> {
   }
 }
 
+pub data CertificateIndexes { subject: store.Index<Text> }
+
+pub CertificateIndexes is store.Indexes<Text, Certificate> {
+  fn add_keys(edit self, _id: Text, certificate: Certificate) {
+    @subject.add(certificate.subject.id())
+  }
+}
+
+// Every id comes from `tx.new_id()`, so ids are in the order that things happened, across all the
+// tables, even if the clock is set back.
 pub type State {
   internal people: store.Table<Text, Person, store.InMemory, PersonIndexes> = store.Table(),
   internal standards: store.Table<Text, Standard> = store.Table(),
+  internal certificates: store.Table<Text, Certificate, store.InMemory, CertificateIndexes> =
+    store.Table(),
 }
 
 pub State is store.Tables
@@ -38,7 +50,7 @@ pub State is saved_state.Stored {
   // This runs after every change, whichever route made it. If a rule is broken, nothing is saved.
   fn rules(before: State, after: State, edit tx: Tx) {
     // A new table won't compile until it's listed here.
-    State { people, standards } = after
+    State { people, standards, certificates } = after
     is_manager = tx.role == Role.manager.level
 
     manager_admits = people.all_changes(before.people, (_, _, _) => is_manager)
@@ -46,5 +58,8 @@ pub State is saved_state.Stored {
 
     standards_stay = standards.all_changes(before.standards, (_, _, row) => row is not none)
     tx.guard_rule("a standard is never removed", standards_stay)
+
+    certificates_stay = certificates.all_old_rows(before.certificates, _ => false)
+    tx.guard_rule("an issued certificate never changes", certificates_stay)
   }
 }

@@ -1,0 +1,87 @@
+// The routes that issue and show certificates.
+import json { Json }
+import time { Date }
+import server/http { Created, Reply, Request, Response, SignedIn, Staff }
+import server/verbs { Verbs }
+import ./lab/access
+import ./lab/issuing { OutsideDraft }
+import ./lab/reading
+import ./lab/records { Measurement, Name, Outside, Unit }
+import ./lab/refusals { Refusal }
+import ./lab/state { database }
+import ./lab/uncertainty { Uncertainty }
+import ./paging { Listing, Paging, listing }
+import ./views { CertificateView }
+
+pub fn add_routes(edit router: http.Router<Text>) {
+  router.read("GET /certificates", list)
+  router.read("GET /certificates/:id", show)
+  router.write("POST /standards/:id/outside-certificates", add_outside)
+}
+
+data Filter is http.Query { subject: Text? }
+
+fn list(
+  caller: SignedIn<Text>,
+  request: Request,
+  filter: Filter,
+  paging: Paging,
+) -> Listing<CertificateView> {
+  database.read(request, state => {
+    page = reading.certificates(state, access.viewer_for(caller), filter.subject, paging)
+    listing(page, views.certificate)
+  })
+}
+
+fn show(caller: SignedIn<Text>, request: Request, id: Str) -> CertificateView {
+  database.read(request, state => {
+    views.certificate(id, reading.certificate(state, access.viewer_for(caller), id))
+  })
+}
+
+data NewOutsideCertificate is Json {
+  lab: Name,
+  number: Name,
+  measurement: Measurement,
+  unit: Unit,
+  uncertainty: Uncertainty,
+  valid_until: Date,
+}
+
+fn add_outside(
+  caller: Staff<Text>,
+  request: Request,
+  id: Str,
+  new: NewOutsideCertificate,
+) -> Response {
+  NewOutsideCertificate { lab, number, measurement, unit, uncertainty, valid_until } = new
+  draft = OutsideDraft {
+    outside: Outside { lab, number },
+    measurement,
+    unit,
+    uncertainty,
+    valid_until,
+  }
+
+  database.write(request, caller, (state, tx) => {
+    (certificate_id, certificate) = issuing.record_outside(
+      edit state,
+      edit tx,
+      id,
+      draft,
+    ) catch Refusal(refusal) {
+      return refuse(refusal)
+    }
+
+    Created(views.certificate(certificate_id, certificate)).respond()
+  })
+}
+
+data RefusalView is Json { error: Text, message: Text, about: Text? }
+
+// It's shaped like the server's other errors, with the id of what's at fault added.
+fn refuse(refusal: Refusal) -> Response {
+  Refusal { reason, about } = refusal
+  body = RefusalView { error: reason.name, message: reason.message, about }
+  http.json(reason.status, json.encode(body))
+}
