@@ -4,7 +4,7 @@ import time { Date }
 import server/http { Created, Reply, Request, Response, SignedIn, Staff }
 import server/verbs { Verbs }
 import ./lab/access
-import ./lab/issuing { OutsideDraft }
+import ./lab/issuing { Draft, OutsideDraft }
 import ./lab/reading
 import ./lab/records { Measurement, Name, Outside, Unit }
 import ./lab/refusals { Refusal }
@@ -16,6 +16,7 @@ import ./views { CertificateView }
 pub fn add_routes(edit router: http.Router<Text>) {
   router.read("GET /certificates", list)
   router.read("GET /certificates/:id", show)
+  router.write("POST /certificates", issue)
   router.write("POST /standards/:id/outside-certificates", add_outside)
 }
 
@@ -36,6 +37,16 @@ fn list(
 fn show(caller: SignedIn<Text>, request: Request, id: Str) -> CertificateView {
   database.read(request, state => {
     views.certificate(id, reading.certificate(state, access.viewer_for(caller), id))
+  })
+}
+
+fn issue(caller: Staff<Text>, request: Request, draft: Draft) -> Response {
+  database.write(request, caller, (state, tx) => {
+    (id, certificate) = issuing.issue(edit state, edit tx, draft) catch Refusal(refusal) {
+      return refuse(refusal)
+    }
+
+    Created(views.certificate(id, certificate)).respond()
   })
 }
 

@@ -1,6 +1,7 @@
 import server/scenarios
 import ./scenes {
-  add_standard, admit, expect_refusal, manager, outside_body, record_outside, with_server,
+  Job, Lab, certified_standard, of_customer, of_standard, add_standard, admit, expect_refusal,
+  manager, outside_body, record_outside, with_server,
 }
 
 with scenarios
@@ -37,5 +38,59 @@ test "an outside certificate needs a manager, a standard, a sound figure and a d
 
     expect_refusal(record_outside(block, outside_body("1", "2027-02-28")), 422, "already_expired")
     expect record_outside(block, outside_body("1", "2027-03-01")).status() == 201
+  })
+}
+
+test "the uncertainty takes in each standard's own, and a later calibration doesn't move it" {
+  with_server(() => {
+    lab = Lab()
+    working = lab.standard_on([certified_standard("3")])
+    issued = lab.certify([working, certified_standard("20")])
+    expect issued.text_at("standards.0.uncertainty") == "5"
+    expect issued.text_at("uncertainty") == "21"  // the root of 4² + 5² + 20²
+
+    expect record_outside(working, outside_body("0")).status() == 201
+    expect lab.ann.client.get("/certificates/{issued.text_at("id")}").body == issued.body
+    expect lab.certify([working]).text_at("uncertainty") == "4"
+  })
+}
+
+test "a certificate needs a technician, a known subject and certified standards in its unit" {
+  with_server(() => {
+    (lab, block) = (Lab(), certified_standard())
+    job = Job { subject: of_customer(lab.ann.id), standards: [block] }
+    expect job.send(manager()).status() == 403 and job.send(lab.ann.client).status() == 403
+
+    expect lab.certify([]).status() == 400 and lab.certify([block, block]).status() == 400
+    expect_refusal(lab.certify([block, "unknown"]), 422, "unknown_standard")
+    expect_refusal(lab.certify([add_standard("new")]), 409, "uncertified_standard")
+    expect_refusal(lab.certify([certified_standard("1000000000")]), 422, "too_large")
+    expect_refusal(Job { ..job, unit: "mm" }.send(lab.tom), 422, "unit_mismatch")
+    expect_refusal(lab.calibrate("unknown", [block]), 422, "unknown_standard")
+    for id in ["unknown", admit("tess", "technician").id[..]] {
+      expect_refusal(Job { ..job, subject: of_customer(id) }.send(lab.tom), 422, "unknown_customer")
+    }
+
+    expect lab.ann.client.get("/certificates").int_at("items.size") == 0
+  })
+}
+
+test "a customer reads only their own certificates" {
+  with_server(() => {
+    (lab, bo) = (Lab(), admit("bo", "customer").client)
+    issued = lab.certify([certified_standard()])
+    (id, of_block) = (issued.text_at("id"), issued.text_at("standards.0.certificate"))
+    listed = lab.ann.client.get("/certificates")
+    expect listed.int_at("items.size") == 1 and listed.text_at("items.0.id") == id
+    expect lab.ann.client.get("/certificates/{of_block}").status() == 404
+
+    expect bo.get("/certificates/{id}").status() == 404
+    for query in [
+      "",
+      "?subject={lab.ann.id}",
+      "?subject={issued.text_at("standards.0.standard")}",
+    ] {
+      expect bo.get("/certificates{query}").int_at("items.size") == 0
+    }
   })
 }

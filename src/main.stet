@@ -41,7 +41,7 @@ fn main() {
   port = settings.port("PORT") else 8080
   managers = config.tokens_from_env("MANAGER_TOKENS")
   http_config = http.Config {
-    max_body: 65_536,
+    max_body: 256 << 10,
     staff_role: Role.technician.level,
     logged_params: ["id"],
   }

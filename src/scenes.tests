@@ -1,6 +1,7 @@
 // Helpers for the tests that run the real server on a simulated network, disk and clock.
-import json
+import json { Json }
 import server/scenarios { Reply, TestClient, as_user }
+import ./lab/records { Contribution, Instrument, OwnStandard, Subject }
 import ./main
 
 const manager_token = "the-quality-managers-token"
@@ -41,6 +42,55 @@ pub fn outside_body(uncertainty: Str = "3", valid_until: Str = "2030-01-01") -> 
 
 pub fn record_outside(standard: Str, body: Str = outside_body()) -> Reply {
   manager().post("/standards/{standard}/outside-certificates", body)
+}
+
+// Returns the id of a new standard, which has an outside certificate.
+pub fn certified_standard(uncertainty: Str = "3", valid_until: Str = "2030-01-01") -> Text {
+  id = add_standard("reference")
+  expect record_outside(id, outside_body(uncertainty, valid_until)).status() == 201
+  id
+}
+
+pub fn of_standard(standard: Str) -> Subject { :standard(OwnStandard { standard }) }
+
+pub fn of_customer(customer: Str) -> Subject {
+  :instrument(Instrument { customer, description: "micrometer" })
+}
+
+// The body of a request for a certificate.
+pub data Job is Json {
+  subject: Subject,
+  standards: List<Text>,
+  measurement: Text = "reads 1 um high",
+  unit: Text = "um",
+  contributions: List<Contribution> = [Contribution { source: "repeatability", uncertainty: 4 }],
+  valid_until: Text = "2030-01-01",
+}
+
+pub fn Job.send(self, by: TestClient) -> Reply { by.post("/certificates", json.encode(self)) }
+
+// A technician and a customer.
+pub data Lab { tom: TestClient, ann: Admitted }
+
+pub fn Lab.new() -> Lab {
+  Lab { tom: admit("tom", "technician").client, ann: admit("ann", "customer") }
+}
+
+// Tom calibrates an instrument of Ann's.
+pub fn Lab.certify(self, take standards: List<Text>) -> Reply {
+  Job { subject: of_customer(@ann.id), standards }.send(@tom)
+}
+
+// Tom calibrates one of the lab's standards.
+pub fn Lab.calibrate(self, standard: Str, take standards: List<Text>) -> Reply {
+  Job { subject: of_standard(standard), standards }.send(@tom)
+}
+
+// Returns the id of a new standard, which Tom has calibrated against these.
+pub fn Lab.standard_on(self, take standards: List<Text>) -> Text {
+  id = add_standard("working standard")
+  expect @calibrate(id, standards).status() == 201
+  id
 }
 
 pub fn expect_refusal(reply: Reply, status: Int, code: Str) {

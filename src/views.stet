@@ -1,16 +1,17 @@
 // A certificate as clients see it.
 import json { Json }
 import time { Date }
-import ./lab/records { Certificate, Contribution, Outside, Subject }
+import ./lab/records { Certificate, Contribution, Outside, Reference, Subject }
 import ./lab/uncertainty { Uncertainty }
 
 pub data CertificateView {
   id: Text,
-  subject: SubjectView,
+  subject: Subject,
   measurement: Text,
   unit: Text,
   uncertainty: Text,
   contributions: List<ContributionView>,
+  standards: List<ReferenceView>,
   outside: Outside?,
   valid_until: Date,
   issued_at: Moment,
@@ -19,20 +20,18 @@ pub data CertificateView {
 
 pub CertificateView is Json { writes_null = true }
 
-pub type SubjectView = standard(StandardId)
-pub SubjectView is Json { tag = :member("kind") }
-pub data StandardId { standard: Text }
-
 pub data ContributionView { source: Text, uncertainty: Text }
+pub data ReferenceView { standard: Text, name: Text, certificate: Text, uncertainty: Text }
 
 pub fn certificate(id: Str, stored: Certificate) -> CertificateView {
   CertificateView {
     id,
-    subject: subject(stored.subject),
+    subject: stored.subject,
     measurement: stored.measurement,
     unit: stored.unit,
     uncertainty: figure(stored.uncertainty),
     contributions: stored.contributions.map(contribution),
+    standards: stored.references.map(reference),
     outside: stored.outside,
     valid_until: stored.valid_until,
     issued_at: stored.issued_at,
@@ -40,14 +39,13 @@ pub fn certificate(id: Str, stored: Certificate) -> CertificateView {
   }
 }
 
-fn subject(stored: Subject) -> SubjectView {
-  match stored {
-    :standard(standard) => :standard(StandardId { standard })
-  }
-}
-
 fn contribution(stored: Contribution) -> ContributionView {
   ContributionView { source: stored.source, uncertainty: figure(stored.uncertainty) }
+}
+
+fn reference(stored: Reference) -> ReferenceView {
+  Reference { standard, name, certificate: certificate_id, uncertainty } = stored
+  ReferenceView { standard, name, certificate: certificate_id, uncertainty: figure(uncertainty) }
 }
 
 // It's sent as text, since many JSON readers would round a number with this many digits.

@@ -3,11 +3,14 @@ import error
 import server/http { SignedIn }
 import ./records { Certificate, Role }
 
-pub type Action = admit_people | add_standard | record_outside
+pub type Action = admit_people | add_standard | record_outside | issue
 
 table may(role: Role, action: Action) -> Bool {
-  :manager | :admit_people or :add_standard or :record_outside => true
-  _        | _ => false
+  :manager    | :admit_people   => true
+  :manager    | :add_standard   => true
+  :manager    | :record_outside => true
+  :technician | :issue          => true
+  _           | _               => false
 }
 
 // Fails with 403 unless the role that sign-in gave, as `level`, may take the action.
@@ -30,4 +33,9 @@ pub fn viewer_for(caller: SignedIn<Text>) -> Viewer {
   Viewer { id: caller.id, role: role_at(caller.role) }
 }
 
-internal fn Viewer.may_read(self, _certificate: Certificate) -> Bool { @role is not :customer }
+internal fn Viewer.may_read(self, certificate: Certificate) -> Bool {
+  match @role {
+    :manager | :technician => true
+    :customer => certificate.subject is :instrument(instrument) and instrument.customer == @id
+  }
+}

@@ -1,11 +1,66 @@
 // Issuing certificates.
+import json { Json }
 import time { Date }
 import server/saved_state { Tx }
 import ./access
-import ./records { Certificate, Contribution, Measurement, Outside, Unit }
+import ./records {
+  Certificate, Contribution, Measurement, Outside, OwnStandard, Reference, Subject, Unit,
+}
 import ./refusals { Refusal }
 import ./state { State }
 import ./uncertainty { Uncertainty }
+
+pub type Contributions = List<Contribution> where it.size <= 100, "can have at most 100 items"
+
+// A standard that was named twice would have its uncertainty counted twice.
+pub type StandardIds = List<Text>
+  where 1 <= it.size <= 50 and Set.of(it).size == it.size, "must name 1 to 50 different standards"
+
+// What a technician supplies. The contributions leave out the standards' own uncertainties.
+pub data Draft is Json {
+  subject: Subject,
+  measurement: Measurement,
+  unit: Unit,
+  contributions: Contributions,
+  standards: StandardIds,
+  valid_until: Date,
+}
+
+// Returns the new certificate and its id.
+pub fn issue(edit state: State, edit tx: Tx, draft: Draft) -> (Text, Certificate) {
+  access.permit(tx.role, :issue)
+  references = draft.standards.map(id => reference_to(state, id, draft.unit))
+  parts = draft.contributions.map(it => it.uncertainty) + references.map(it => it.uncertainty)
+  certificate = Certificate {
+    subject: draft.subject,
+    measurement: draft.measurement,
+    unit: draft.unit,
+    contributions: draft.contributions,
+    references,
+    uncertainty: uncertainty.combine(parts) else fail Refusal { reason: :too_large },
+    outside: none,
+    valid_until: draft.valid_until,
+    issued_at: tx.now,
+    issued_by: tx.user_id,
+  }
+
+  (save(edit state, edit tx, certificate), certificate)
+}
+
+fn reference_to(state: State, id: Str, unit: Unit) -> Reference {
+  standard = state.standards.get(id) else fail Refusal { reason: :unknown_standard, about: id }
+  certificate_id = standard.certificate
+    else fail Refusal { reason: :uncertified_standard, about: id }
+  certificate = state.cited(certificate_id)
+  if certificate.unit != unit { fail Refusal { reason: :unit_mismatch, about: id } }
+
+  Reference {
+    standard: id,
+    name: standard.name,
+    certificate: certificate_id,
+    uncertainty: certificate.uncertainty,
+  }
+}
 
 // What a manager copies from another lab's certificate.
 pub data OutsideDraft {
@@ -26,10 +81,11 @@ pub fn record_outside(
 ) -> (Text, Certificate) {
   access.permit(tx.role, :record_outside)
   certificate = Certificate {
-    subject: :standard(standard),
+    subject: :standard(OwnStandard { standard }),
     measurement: draft.measurement,
     unit: draft.unit,
     contributions: [Contribution { source: draft.outside.lab, uncertainty: draft.uncertainty }],
+    references: [],
     uncertainty: draft.uncertainty,
     outside: draft.outside,
     valid_until: draft.valid_until,
@@ -46,11 +102,14 @@ fn save(edit state: State, edit tx: Tx, certificate: Certificate) -> Text {
 
   id = tx.new_id()
   match certificate.subject {
-    :standard(standard_id) => {
+    :standard(OwnStandard { standard: standard_id }) => {
       var standard = state.standards.get(standard_id)
         else fail Refusal { reason: :unknown_standard, about: standard_id }
       standard.certificate = id
       state.standards.put(standard_id, standard)
+    }
+    :instrument(instrument) => if state.people.get(instrument.customer)?.role != :customer {
+      fail Refusal { reason: :unknown_customer, about: instrument.customer }
     }
   }
 

@@ -18,7 +18,9 @@ pub fn certificates(
   subject: Text?,
   paging: Paging,
 ) -> Page<(Text, Certificate)> {
-  if subject is some(subject_id) {
+  // `shown_to` decides what's shown. This only saves a customer from scanning everyone's.
+  narrowed = if subject is none and viewer.role is :customer { some(viewer.id) } else { subject }
+  if narrowed is some(subject_id) {
     state.certificates.all_with_key(it => it.subject, subject_id).page<(Text, Certificate)>(
       paging.from,
       paging.limit,

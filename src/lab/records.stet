@@ -1,4 +1,5 @@
 // The rows that the lab keeps. A row's id is its key in state.stet, and isn't repeated here.
+import json { Json }
 import time { Date }
 import ./uncertainty { Uncertainty }
 
@@ -26,8 +27,15 @@ pub type Measurement = Text
 
 pub data Contribution { source: Name, uncertainty: Uncertainty }
 
-// What a certificate is for.
-pub type Subject = standard(Text)
+// A standard that was used, as it stood that day. A later certificate for it changes nothing here.
+pub data Reference { standard: Text, name: Name, certificate: Text, uncertainty: Uncertainty }
+
+// What a certificate is for: one of the lab's own standards, or a customer's instrument.
+pub type Subject = standard(OwnStandard) | instrument(Instrument)
+pub Subject is Json { tag = :member("kind") }
+
+pub data OwnStandard { standard: Text }
+pub data Instrument { customer: Text, description: Name }
 
 // Another lab's certificate for one of our standards. Every chain begins with one of these.
 pub data Outside { lab: Name, number: Name }
@@ -38,6 +46,7 @@ pub data Certificate {
   measurement: Measurement,
   unit: Unit,
   contributions: List<Contribution>,
+  references: List<Reference>,
   uncertainty: Uncertainty,
   outside: Outside?,
   valid_until: Date,
@@ -45,9 +54,10 @@ pub data Certificate {
   issued_by: Text,
 }
 
-// The id that a subject's certificates are listed under.
+// The standard's id or the customer's, which its certificates are listed under.
 pub fn Subject.id(self) -> Str {
   match self {
-    :standard(id) => id
+    :standard(own) => own.standard
+    :instrument(instrument) => instrument.customer
   }
 }

@@ -1,8 +1,12 @@
 // Why a certificate can't be issued. A reason's name is the error code that the client gets.
 
-pub table Reason   | status: u16 | message: Str {
-  unknown_standard | 422         | "There is no such standard."
-  already_expired  | 422         | "valid_until is in the past."
+pub table Reason       | status: u16 | message: Str {
+  unknown_standard     | 422         | "There is no such standard."
+  unknown_customer     | 422         | "There is no such customer."
+  unit_mismatch        | 422         | "A standard's certificate is in another unit."
+  too_large            | 422         | "The combined uncertainty is over 1,000,000,000."
+  uncertified_standard | 409         | "A standard has no certificate yet."
+  already_expired      | 422         | "valid_until is in the past."
 }
 
 // `about` is the id of the standard, customer or certificate that's at fault, if one is.

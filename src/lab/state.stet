@@ -40,6 +40,11 @@ pub fn State.token_holder(self, hash: Str) -> (Text, Role)? {
   (id, person.role)
 }
 
+// The certificate whose id another row holds.
+internal fn State.cited(self, id: Str) -> Certificate {
+  @certificates.get(id) else panic("a row only cites a saved certificate, and none is removed")
+}
+
 pub State is saved_state.Stored {
   // A token may be revoked while a request that used it is still running.
   fn check_caller(self, user: saved_state.AppUser, _now: Moment) {
@@ -52,6 +57,7 @@ pub State is saved_state.Stored {
     // A new table won't compile until it's listed here.
     State { people, standards, certificates } = after
     is_manager = tx.role == Role.manager.level
+    is_technician = tx.role == Role.technician.level
 
     manager_admits = people.all_changes(before.people, (_, _, _) => is_manager)
     tx.guard_rule("only a manager decides who may sign in", manager_admits)
@@ -61,5 +67,16 @@ pub State is saved_state.Stored {
 
     certificates_stay = certificates.all_old_rows(before.certificates, _ => false)
     tx.guard_rule("an issued certificate never changes", certificates_stay)
+
+    issuer_is_allowed = certificates.all_changes(before.certificates, (_, _, row) => {
+      certificate = row else return true
+      certificate.issued_by == tx.user_id
+        and if certificate.references.is_empty() { is_manager } else { is_technician }
+    })
+
+    tx.guard_rule(
+      "only a manager begins a chain, and only a technician adds to one",
+      issuer_is_allowed,
+    )
   }
 }
