@@ -3,6 +3,7 @@ import json { Json }
 import time { Date }
 import server/saved_state { Tx }
 import ./access
+import ./chain
 import ./records {
   Certificate, Contribution, Measurement, Outside, OwnStandard, Reference, Subject, Unit,
 }
@@ -30,6 +31,8 @@ pub data Draft is Json {
 pub fn issue(edit state: State, edit tx: Tx, draft: Draft) -> (Text, Certificate) {
   access.permit(tx.role, :issue)
   references = draft.standards.map(id => reference_to(state, id, draft.unit))
+  chain.check(state, references, draft.subject, time.date(tx.now))
+
   parts = draft.contributions.map(it => it.uncertainty) + references.map(it => it.uncertainty)
   certificate = Certificate {
     subject: draft.subject,
