@@ -11,6 +11,7 @@ import server/config
 import server/http
 import server/saved_state
 import ./certificates
+import ./checks
 import ./lab/records { Role }
 import ./lab/state { database }
 import ./people
@@ -20,6 +21,7 @@ fn add_routes(edit router: http.Router<Text>) {
   people.add_routes(edit router)
   standards.add_routes(edit router)
   certificates.add_routes(edit router)
+  checks.add_routes(edit router)
   router.health("/healthz", () => true)
 }
 

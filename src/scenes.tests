@@ -96,3 +96,10 @@ pub fn Lab.standard_on(self, take standards: List<Text>) -> Text {
 pub fn expect_refusal(reply: Reply, status: Int, code: Str) {
   expect reply.status() == status and reply.text_at("error") == code
 }
+
+pub fn record_check(standard: Str, outcome: Str) -> Reply {
+  reply =
+    manager().post("/standards/{standard}/checks", json.object().put("outcome", outcome).finish())
+  expect reply.status() == 201
+  reply
+}

@@ -13,11 +13,19 @@ pub fn add_routes(edit router: http.Router<Text>) {
   router.write("POST /standards", add)
 }
 
-data StandardView { id: Text, name: Text, certificate: Text? }
+data StandardView {
+  id: Text,
+  name: Text,
+  certificate: Text?,
+  last_good_check: Text?,
+  is_in_service: Bool,
+}
+
 StandardView is Json { writes_null = true }
 
 fn view(id: Str, standard: Standard) -> StandardView {
-  StandardView { id, name: standard.name, certificate: standard.certificate }
+  Standard { name, certificate, last_good_check, is_in_service } = standard
+  StandardView { id, name, certificate, last_good_check, is_in_service }
 }
 
 fn list(caller: Staff<Text>, request: Request, paging: Paging) -> Listing<StandardView> {

@@ -52,6 +52,7 @@ pub fn issue(edit state: State, edit tx: Tx, draft: Draft) -> (Text, Certificate
 
 fn reference_to(state: State, id: Str, unit: Unit) -> Reference {
   standard = state.standards.get(id) else fail Refusal { reason: :unknown_standard, about: id }
+  if not standard.is_in_service { fail Refusal { reason: :failed_standard, about: id } }
   certificate_id = standard.certificate
     else fail Refusal { reason: :uncertified_standard, about: id }
   certificate = state.cited(certificate_id)

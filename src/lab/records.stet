@@ -15,8 +15,13 @@ pub table Role | level: Int {
 // A technician or a customer. Managers come from a setting, so no request can make one.
 pub data Person { name: Name, role: Role, token_hash: Text? } where role is not :manager
 
-// One of the lab's reference standards. `certificate` is the one that new work relies on.
-pub data Standard { name: Name, certificate: Text? = none }
+// One of the lab's reference standards.
+pub data Standard {
+  name: Name,
+  certificate: Text? = none,  // the one that new work relies on
+  last_good_check: Text? = none,
+  is_in_service: Bool = true,  // false from a failed check until a good one
+}
 
 // Units are compared exactly as they're spelled, and are never converted.
 pub type Unit = Text where not it.is_blank() and it.size <= 40, "must be 1 to 40 bytes of text"
@@ -60,4 +65,16 @@ pub fn Subject.id(self) -> Str {
     :standard(own) => own.standard
     :instrument(instrument) => instrument.customer
   }
+}
+
+pub type Note = Text where it.size <= 2_000, "can be at most 2,000 bytes"
+pub type Outcome = passed | failed
+
+// A periodic check of a standard. It never changes once it's recorded.
+pub data Check {
+  standard: Text,
+  outcome: Outcome,
+  note: Note,
+  checked_at: Moment,
+  checked_by: Text,
 }

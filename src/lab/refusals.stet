@@ -6,6 +6,7 @@ pub table Reason       | status: u16 | message: Str {
   unit_mismatch        | 422         | "A standard's certificate is in another unit."
   too_large            | 422         | "The combined uncertainty is over 1,000,000,000."
   uncertified_standard | 409         | "A standard has no certificate yet."
+  failed_standard      | 409         | "A standard failed its latest check."
   circular_chain       | 409         | "The chain leads back to the standard that's being calibrated."
   expired_chain        | 409         | "A certificate in the chain has expired."
   already_expired      | 422         | "valid_until is in the past."

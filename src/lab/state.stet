@@ -3,7 +3,7 @@
 import error
 import server/saved_state { Tx }
 import server/store
-import ./records { Certificate, Person, Role, Standard }
+import ./records { Certificate, Check, Person, Role, Standard }
 
 pub data PersonIndexes { token_hash: store.Index<Text> }
 
@@ -21,6 +21,12 @@ pub CertificateIndexes is store.Indexes<Text, Certificate> {
   }
 }
 
+pub data CheckIndexes { standard: store.Index<Text> }
+
+pub CheckIndexes is store.Indexes<Text, Check> {
+  fn add_keys(edit self, _id: Text, check: Check) { @standard.add(check.standard) }
+}
+
 // Every id comes from `tx.new_id()`, so ids are in the order that things happened, across all the
 // tables, even if the clock is set back.
 pub type State {
@@ -28,6 +34,7 @@ pub type State {
   internal standards: store.Table<Text, Standard> = store.Table(),
   internal certificates: store.Table<Text, Certificate, store.InMemory, CertificateIndexes> =
     store.Table(),
+  internal checks: store.Table<Text, Check, store.InMemory, CheckIndexes> = store.Table(),
 }
 
 pub State is store.Tables
@@ -55,7 +62,7 @@ pub State is saved_state.Stored {
   // This runs after every change, whichever route made it. If a rule is broken, nothing is saved.
   fn rules(before: State, after: State, edit tx: Tx) {
     // A new table won't compile until it's listed here.
-    State { people, standards, certificates } = after
+    State { people, standards, certificates, checks } = after
     is_manager = tx.role == Role.manager.level
     is_technician = tx.role == Role.technician.level
 
@@ -78,5 +85,11 @@ pub State is saved_state.Stored {
       "only a manager begins a chain, and only a technician adds to one",
       issuer_is_allowed,
     )
+
+    checks_stay = checks.all_old_rows(before.checks, _ => false)
+    tx.guard_rule("a recorded check never changes", checks_stay)
+
+    manager_checks = checks.all_changes(before.checks, (_, _, _) => is_manager)
+    tx.guard_rule("only a manager records a check", manager_checks)
   }
 }

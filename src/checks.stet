@@ -1,0 +1,40 @@
+// The routes for checks of standards.
+import json { Json }
+import server/http { Created, Reply, Request, Response, Staff }
+import server/verbs { Verbs }
+import ./lab/checking
+import ./lab/records { Check, Note, Outcome }
+import ./lab/state { database }
+import ./paging { Listing, Paging, listing }
+
+pub fn add_routes(edit router: http.Router<Text>) {
+  router.read("GET /standards/:id/checks", list)
+  router.write("POST /standards/:id/checks", record)
+}
+
+data CheckView is Json {
+  id: Text,
+  standard: Text,
+  outcome: Outcome,
+  note: Text,
+  checked_at: Moment,
+  checked_by: Text,
+}
+
+fn view(id: Str, check: Check) -> CheckView {
+  Check { standard, outcome, note, checked_at, checked_by } = check
+  CheckView { id, standard, outcome, note, checked_at, checked_by }
+}
+
+fn list(caller: Staff<Text>, request: Request, id: Str, paging: Paging) -> Listing<CheckView> {
+  database.read(request, state => listing(checking.history(state, caller, id, paging), view))
+}
+
+data NewCheck is Json { outcome: Outcome, note: Note = "" }
+
+fn record(caller: Staff<Text>, request: Request, id: Str, new: NewCheck) -> Response {
+  database.write(request, caller, (state, tx) => {
+    (check_id, check) = checking.record(edit state, edit tx, id, new.outcome, new.note)
+    Created(view(check_id, check)).respond()
+  })
+}

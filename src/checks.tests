@@ -1,0 +1,40 @@
+import server/scenarios
+import ./scenes {
+  Lab, certified_standard, expect_refusal, manager, record_check, record_outside, with_server,
+}
+
+with scenarios
+
+test "only a manager records a check, and the lab's staff can read a standard's history" {
+  with_server(() => {
+    (lab, block) = (Lab(), certified_standard())
+    (path, body) = ("/standards/{block}/checks", `{"outcome":"passed","note":"0.1 um off"}`)
+    expect lab.tom.post(path, body).status() == 403
+      and lab.ann.client.post(path, body).status() == 403
+    expect manager().post("/standards/unknown/checks", body).status() == 404
+    expect manager().post(path, body).status() == 201
+    _ = record_check(block, "failed")
+    _ = record_check(certified_standard(), "passed")
+
+    history = lab.tom.get(path)
+    expect history.int_at("items.size") == 2 and history.text_at("items.0.note") == "0.1 um off"
+    expect history.text_at("items.1.outcome") == "failed"
+    expect lab.ann.client.get(path).status() == 403
+  })
+}
+
+test "a standard that failed can't be used until it passes a check, even with a new certificate" {
+  with_server(() => {
+    (lab, block) = (Lab(), certified_standard())
+    _ = record_check(block, "failed")
+    expect manager().get("/standards/{block}").json_at("is_in_service") == "false"
+    expect_refusal(lab.certify([block]), 409, "failed_standard")
+
+    expect record_outside(block).status() == 201
+    expect lab.calibrate(block, [certified_standard()]).status() == 201
+    expect_refusal(lab.certify([block]), 409, "failed_standard")
+
+    _ = record_check(block, "passed")
+    expect lab.certify([block]).status() == 201
+  })
+}

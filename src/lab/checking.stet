@@ -1,0 +1,46 @@
+// The periodic checks of standards.
+import error
+import server/http { Staff }
+import server/saved_state { Tx }
+import server/store { Page }
+import ../paging { Paging }
+import ./access
+import ./records { Check, Note, Outcome }
+import ./state { State }
+
+// Returns the new check and its id.
+pub fn record(
+  edit state: State,
+  edit tx: Tx,
+  standard_id: Str,
+  outcome: Outcome,
+  note: Note,
+) -> (Text, Check) {
+  access.permit(tx.role, :record_check)
+  var standard = error.found(state.standards.get(standard_id))
+  id = tx.new_id()
+  match outcome {
+    :passed => {
+      standard.last_good_check = id
+      standard.is_in_service = true
+    }
+    :failed => standard.is_in_service = false
+  }
+
+  check = Check { standard: standard_id, outcome, note, checked_at: tx.now, checked_by: tx.user_id }
+  state.standards.put(standard_id, standard)
+  state.checks.insert(id, check)
+  (id, check)
+}
+
+// Oldest first.
+pub fn history(
+  state: State,
+  _reader: Staff<Text>,
+  standard: Str,
+  paging: Paging,
+) -> Page<(Text, Check)> {
+  if not state.standards.has(standard) { fail error.not_found() }
+  rows = state.checks.all_with_key(it => it.standard, standard)
+  rows.page<(Text, Check)>(paging.from, paging.limit, (id, check) => (id, check))
+}
