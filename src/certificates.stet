@@ -5,7 +5,7 @@ import server/http { Created, Reply, Request, Response, SignedIn, Staff }
 import server/verbs { Verbs }
 import ./lab/access
 import ./lab/issuing { Draft, OutsideDraft }
-import ./lab/reading
+import ./lab/reading { Issued }
 import ./lab/records { Measurement, Name, Outside, Unit }
 import ./lab/refusals { Refusal }
 import ./lab/state { database }
@@ -46,7 +46,7 @@ fn issue(caller: Staff<Text>, request: Request, draft: Draft) -> Response {
       return refuse(refusal)
     }
 
-    Created(views.certificate(id, certificate)).respond()
+    Created(views.certificate(id, Issued { certificate })).respond()
   })
 }
 
@@ -84,7 +84,7 @@ fn add_outside(
       return refuse(refusal)
     }
 
-    Created(views.certificate(certificate_id, certificate)).respond()
+    Created(views.certificate(certificate_id, Issued { certificate })).respond()
   })
 }
 

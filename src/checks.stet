@@ -19,11 +19,12 @@ data CheckView is Json {
   note: Text,
   checked_at: Moment,
   checked_by: Text,
+  certificates_flagged: Int,
 }
 
 fn view(id: Str, check: Check) -> CheckView {
-  Check { standard, outcome, note, checked_at, checked_by } = check
-  CheckView { id, standard, outcome, note, checked_at, checked_by }
+  Check { standard, outcome, note, checked_at, checked_by, certificates_flagged } = check
+  CheckView { id, standard, outcome, note, checked_at, checked_by, certificates_flagged }
 }
 
 fn list(caller: Staff<Text>, request: Request, id: Str, paging: Paging) -> Listing<CheckView> {

@@ -103,3 +103,8 @@ pub fn record_check(standard: Str, outcome: Str) -> Reply {
   expect reply.status() == 201
   reply
 }
+
+// The certificate that an earlier reply showed, as it stands now.
+pub fn reread(issued: Reply) -> Reply { manager().get("/certificates/{issued.text_at("id")}") }
+
+pub fn is_flagged(issued: Reply) -> Bool { reread(issued).json_at("is_flagged") == "true" }

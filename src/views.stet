@@ -1,7 +1,8 @@
 // A certificate as clients see it.
 import json { Json }
 import time { Date }
-import ./lab/records { Certificate, Contribution, Outside, Reference, Subject }
+import ./lab/reading { Issued }
+import ./lab/records { Contribution, Flag, Outside, Reference, Subject }
 import ./lab/uncertainty { Uncertainty }
 
 pub data CertificateView {
@@ -16,14 +17,18 @@ pub data CertificateView {
   valid_until: Date,
   issued_at: Moment,
   issued_by: Text,
+  is_flagged: Bool,
+  flags: List<FlagView>,
 }
 
 pub CertificateView is Json { writes_null = true }
 
 pub data ContributionView { source: Text, uncertainty: Text }
 pub data ReferenceView { standard: Text, name: Text, certificate: Text, uncertainty: Text }
+pub data FlagView { check: Text, standard: Text, raised_at: Moment }
 
-pub fn certificate(id: Str, stored: Certificate) -> CertificateView {
+pub fn certificate(id: Str, issued: Issued) -> CertificateView {
+  stored = issued.certificate
   CertificateView {
     id,
     subject: stored.subject,
@@ -36,6 +41,8 @@ pub fn certificate(id: Str, stored: Certificate) -> CertificateView {
     valid_until: stored.valid_until,
     issued_at: stored.issued_at,
     issued_by: stored.issued_by,
+    is_flagged: issued.is_flagged,
+    flags: issued.flags.map(((check, it)) => flag(check, it)),
   }
 }
 
@@ -46,6 +53,10 @@ fn contribution(stored: Contribution) -> ContributionView {
 fn reference(stored: Reference) -> ReferenceView {
   Reference { standard, name, certificate: certificate_id, uncertainty } = stored
   ReferenceView { standard, name, certificate: certificate_id, uncertainty: figure(uncertainty) }
+}
+
+fn flag(check: Str, stored: Flag) -> FlagView {
+  FlagView { check, standard: stored.standard, raised_at: stored.raised_at }
 }
 
 // It's sent as text, since many JSON readers would round a number with this many digits.

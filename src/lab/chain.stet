@@ -2,6 +2,7 @@
 // other labs' certificates. New work is only issued on a chain in which every link is sound.
 import graph
 import time { Date }
+import ./flagging
 import ./records { Reference, Subject }
 import ./refusals { Reason, Refusal }
 import ./state { State }
@@ -22,6 +23,7 @@ fn cited_by(state: State, id: Str) -> List<Text> {
 fn fault(state: State, id: Str, subject: Subject, today: Date) -> Reason? {
   link = state.cited(id)
   if link.subject == subject { return :circular_chain }
+  if flagging.is_flagged(state, id) { return :flagged_chain }
   if link.valid_until < today { return :expired_chain }
   none
 }

@@ -5,7 +5,8 @@ import server/saved_state { Tx }
 import server/store { Page }
 import ../paging { Paging }
 import ./access
-import ./records { Check, Note, Outcome }
+import ./flagging
+import ./records { Check, Flag, Note, Outcome }
 import ./state { State }
 
 // Returns the new check and its id.
@@ -19,15 +20,31 @@ pub fn record(
   access.permit(tx.role, :record_check)
   var standard = error.found(state.standards.get(standard_id))
   id = tx.new_id()
+  var certificates_flagged = 0
   match outcome {
     :passed => {
       standard.last_good_check = id
       standard.is_in_service = true
     }
-    :failed => standard.is_in_service = false
+    :failed => {
+      standard.is_in_service = false
+
+      // If it has never passed, all that came after its own registration is in doubt.
+      since = standard.last_good_check else standard_id
+      flag = Flag { standard: standard_id, raised_at: tx.now }
+      certificates_flagged = flagging.raise(edit state, id, since, flag)
+    }
   }
 
-  check = Check { standard: standard_id, outcome, note, checked_at: tx.now, checked_by: tx.user_id }
+  check = Check {
+    standard: standard_id,
+    outcome,
+    note,
+    checked_at: tx.now,
+    checked_by: tx.user_id,
+    certificates_flagged,
+  }
+
   state.standards.put(standard_id, standard)
   state.checks.insert(id, check)
   (id, check)

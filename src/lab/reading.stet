@@ -3,38 +3,48 @@ import error
 import server/store { Page }
 import ../paging { Paging }
 import ./access { Viewer }
-import ./records { Certificate }
+import ./flagging
+import ./records { Certificate, Flag }
 import ./state { State }
 
-// One that the viewer may not read gets 404, as if it didn't exist.
-pub fn certificate(state: State, viewer: Viewer, id: Str) -> Certificate {
-  error.found(shown_to(viewer, error.found(state.certificates.get(id))))
+// A certificate, and what has become of it since it was issued.
+pub data Issued {
+  certificate: Certificate,
+  is_flagged: Bool = false,
+  flags: List<(Text, Flag)> = [],  // each with its check's id
 }
 
-// Oldest first. `subject` narrows the list to one subject's.
+// One that the viewer may not read gets 404, as if it didn't exist.
+pub fn certificate(state: State, viewer: Viewer, id: Str) -> Issued {
+  error.found(shown_to(viewer, state, id, error.found(state.certificates.get(id))))
+}
+
+// Oldest first. `subject` narrows the list to one standard's or one customer's.
 pub fn certificates(
   state: State,
   viewer: Viewer,
   subject: Text?,
   paging: Paging,
-) -> Page<(Text, Certificate)> {
+) -> Page<(Text, Issued)> {
   // `shown_to` decides what's shown. This only saves a customer from scanning everyone's.
   narrowed = if subject is none and viewer.role is :customer { some(viewer.id) } else { subject }
   if narrowed is some(subject_id) {
-    state.certificates.all_with_key(it => it.subject, subject_id).page<(Text, Certificate)>(
-      paging.from,
-      paging.limit,
-      (id, row) => (id, try shown_to(viewer, row)),
-    )
+    rows = state.certificates.all_with_key(it => it.subject, subject_id)
+    rows.page<(Text, Issued)>(paging.from, paging.limit, (id, row) => {
+      (id, try shown_to(viewer, state, id, row))
+    })
   } else {
-    state.certificates.all().page<(Text, Certificate)>(
-      paging.from,
-      paging.limit,
-      (id, row) => (id, try shown_to(viewer, row)),
-    )
+    state.certificates.all().page<(Text, Issued)>(paging.from, paging.limit, (id, row) => {
+      (id, try shown_to(viewer, state, id, row))
+    })
   }
 }
 
-fn shown_to(viewer: Viewer, certificate: Certificate) -> Certificate? {
-  if viewer.may_read(certificate) { certificate } else { none }
+fn shown_to(viewer: Viewer, state: State, id: Str, stored: Certificate) -> Issued? {
+  if not viewer.may_read(stored) { return none }
+  Issued {
+    certificate: stored,
+    is_flagged: flagging.is_flagged(state, id),
+    flags: flagging.flags_on(state, id),
+  }
 }

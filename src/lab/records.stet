@@ -77,4 +77,8 @@ pub data Check {
   note: Note,
   checked_at: Moment,
   checked_by: Text,
+  certificates_flagged: Int,
 }
+
+// The doubt that one failed check casts on one certificate. Both are named in its key.
+pub data Flag { standard: Text, raised_at: Moment }

@@ -8,6 +8,7 @@ pub table Reason       | status: u16 | message: Str {
   uncertified_standard | 409         | "A standard has no certificate yet."
   failed_standard      | 409         | "A standard failed its latest check."
   circular_chain       | 409         | "The chain leads back to the standard that's being calibrated."
+  flagged_chain        | 409         | "A certificate in the chain is flagged."
   expired_chain        | 409         | "A certificate in the chain has expired."
   already_expired      | 422         | "valid_until is in the past."
 }

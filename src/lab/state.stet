@@ -3,7 +3,7 @@
 import error
 import server/saved_state { Tx }
 import server/store
-import ./records { Certificate, Check, Person, Role, Standard }
+import ./records { Certificate, Check, Flag, Person, Role, Standard }
 
 pub data PersonIndexes { token_hash: store.Index<Text> }
 
@@ -35,6 +35,7 @@ pub type State {
   internal certificates: store.Table<Text, Certificate, store.InMemory, CertificateIndexes> =
     store.Table(),
   internal checks: store.Table<Text, Check, store.InMemory, CheckIndexes> = store.Table(),
+  internal flags: store.Table<(Text, Text), Flag> = store.Table(),  // by certificate and check
 }
 
 pub State is store.Tables
@@ -62,7 +63,7 @@ pub State is saved_state.Stored {
   // This runs after every change, whichever route made it. If a rule is broken, nothing is saved.
   fn rules(before: State, after: State, edit tx: Tx) {
     // A new table won't compile until it's listed here.
-    State { people, standards, certificates, checks } = after
+    State { people, standards, certificates, checks, flags } = after
     is_manager = tx.role == Role.manager.level
     is_technician = tx.role == Role.technician.level
 
@@ -86,10 +87,21 @@ pub State is saved_state.Stored {
       issuer_is_allowed,
     )
 
+    // Flagging relies on this, and it also means that no chain of certificates is a loop.
+    cites_earlier = certificates.all_changes(before.certificates, (id, _, row) => {
+      certificate = row else return true
+      certificate.references.all(it => it.certificate < id and certificates.has(it.certificate))
+    })
+
+    tx.guard_rule("a certificate only cites earlier ones", cites_earlier)
+
     checks_stay = checks.all_old_rows(before.checks, _ => false)
     tx.guard_rule("a recorded check never changes", checks_stay)
 
     manager_checks = checks.all_changes(before.checks, (_, _, _) => is_manager)
     tx.guard_rule("only a manager records a check", manager_checks)
+
+    flags_stay = flags.all_old_rows(before.flags, _ => false)
+    tx.guard_rule("a flag is never removed", flags_stay)
   }
 }
