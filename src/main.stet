@@ -12,6 +12,7 @@ import server/http
 import server/saved_state
 import ./certificates
 import ./checks
+import ./flags
 import ./lab/records { Role }
 import ./lab/state { database }
 import ./people
@@ -22,6 +23,7 @@ fn add_routes(edit router: http.Router<Text>) {
   standards.add_routes(edit router)
   certificates.add_routes(edit router)
   checks.add_routes(edit router)
+  flags.add_routes(edit router)
   router.health("/healthz", () => true)
 }
 
@@ -45,7 +47,7 @@ fn main() {
   http_config = http.Config {
     max_body: 256 << 10,
     staff_role: Role.technician.level,
-    logged_params: ["id"],
+    logged_params: ["id", "check"],
   }
 
   // Check the settings first, since opening the data may upgrade it, and that can't be undone.

@@ -108,3 +108,13 @@ pub fn record_check(standard: Str, outcome: Str) -> Reply {
 pub fn reread(issued: Reply) -> Reply { manager().get("/certificates/{issued.text_at("id")}") }
 
 pub fn is_flagged(issued: Reply) -> Bool { reread(issued).json_at("is_flagged") == "true" }
+
+pub fn review_flag(
+  certificate: Str,
+  check: Str,
+  decision: Str,
+  by: TestClient = manager(),
+) -> Reply {
+  body = json.object().put("decision", decision).put("reason", "The drift was measured.").finish()
+  by.post("/certificates/{certificate}/flags/{check}/review", body)
+}

@@ -1,8 +1,8 @@
-// A certificate as clients see it.
+// A certificate and its flags, as clients see them.
 import json { Json }
 import time { Date }
 import ./lab/reading { Issued }
-import ./lab/records { Contribution, Flag, Outside, Reference, Subject }
+import ./lab/records { Contribution, Flag, Outside, Reference, Review, Subject }
 import ./lab/uncertainty { Uncertainty }
 
 pub data CertificateView {
@@ -25,7 +25,9 @@ pub CertificateView is Json { writes_null = true }
 
 pub data ContributionView { source: Text, uncertainty: Text }
 pub data ReferenceView { standard: Text, name: Text, certificate: Text, uncertainty: Text }
-pub data FlagView { check: Text, standard: Text, raised_at: Moment }
+
+pub data FlagView { check: Text, standard: Text, raised_at: Moment, review: Review? }
+pub FlagView is Json { writes_null = true }
 
 pub fn certificate(id: Str, issued: Issued) -> CertificateView {
   stored = issued.certificate
@@ -55,8 +57,8 @@ fn reference(stored: Reference) -> ReferenceView {
   ReferenceView { standard, name, certificate: certificate_id, uncertainty: figure(uncertainty) }
 }
 
-fn flag(check: Str, stored: Flag) -> FlagView {
-  FlagView { check, standard: stored.standard, raised_at: stored.raised_at }
+pub fn flag(check: Str, stored: Flag) -> FlagView {
+  FlagView { check, standard: stored.standard, raised_at: stored.raised_at, review: stored.review }
 }
 
 // It's sent as text, since many JSON readers would round a number with this many digits.

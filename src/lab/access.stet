@@ -3,13 +3,14 @@ import error
 import server/http { SignedIn }
 import ./records { Certificate, Role }
 
-pub type Action = admit_people | add_standard | record_outside | record_check | issue
+pub type Action = admit_people | add_standard | record_outside | record_check | review_flag | issue
 
 table may(role: Role, action: Action) -> Bool {
   :manager    | :admit_people   => true
   :manager    | :add_standard   => true
   :manager    | :record_outside => true
   :manager    | :record_check   => true
+  :manager    | :review_flag    => true
   :technician | :issue          => true
   _           | _               => false
 }

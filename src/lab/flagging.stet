@@ -31,5 +31,5 @@ internal fn flags_on(state: State, certificate: Str) -> List<(Text, Flag)> {
 }
 
 internal fn is_flagged(state: State, certificate: Str) -> Bool {
-  state.flags.count_under(certificate) > 0
+  state.flags.all().under(certificate).values().any(flag => flag.stands())
 }

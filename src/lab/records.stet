@@ -80,5 +80,21 @@ pub data Check {
   certificates_flagged: Int,
 }
 
+// Whether the certificate turned out to be sound, or really was affected.
+pub type Decision = cleared | upheld
+
+pub type Justification = Text
+  where not it.is_blank() and it.size <= 2_000, "must be 1 to 2,000 bytes of text"
+
+pub data Review {
+  decision: Decision,
+  reason: Justification,
+  reviewed_at: Moment,
+  reviewed_by: Text,
+}
+
 // The doubt that one failed check casts on one certificate. Both are named in its key.
-pub data Flag { standard: Text, raised_at: Moment }
+pub data Flag { standard: Text, raised_at: Moment, review: Review? = none }
+
+// Whether it still counts against its certificate.
+pub fn Flag.stands(self) -> Bool { @review?.decision != :cleared }

@@ -27,6 +27,15 @@ pub CheckIndexes is store.Indexes<Text, Check> {
   fn add_keys(edit self, _id: Text, check: Check) { @standard.add(check.standard) }
 }
 
+// The flags that await review, by certificate.
+pub data FlagIndexes { open: store.Index<Text> }
+
+pub FlagIndexes is store.Indexes<(Text, Text), Flag> {
+  fn add_keys(edit self, key: (Text, Text), flag: Flag) {
+    if flag.review is none { @open.add(key.0) }
+  }
+}
+
 // Every id comes from `tx.new_id()`, so ids are in the order that things happened, across all the
 // tables, even if the clock is set back.
 pub type State {
@@ -35,7 +44,8 @@ pub type State {
   internal certificates: store.Table<Text, Certificate, store.InMemory, CertificateIndexes> =
     store.Table(),
   internal checks: store.Table<Text, Check, store.InMemory, CheckIndexes> = store.Table(),
-  internal flags: store.Table<(Text, Text), Flag> = store.Table(),  // by certificate and check
+  // A flag's key is its certificate and its check.
+  internal flags: store.Table<(Text, Text), Flag, store.InMemory, FlagIndexes> = store.Table(),
 }
 
 pub State is store.Tables
@@ -101,7 +111,14 @@ pub State is saved_state.Stored {
     manager_checks = checks.all_changes(before.checks, (_, _, _) => is_manager)
     tx.guard_rule("only a manager records a check", manager_checks)
 
-    flags_stay = flags.all_old_rows(before.flags, _ => false)
-    tx.guard_rule("a flag is never removed", flags_stay)
+    flags_stay = flags.all_changes(before.flags, (_, old_row, new_row) => {
+      flag = new_row else return false
+      is_manager and match old_row {
+        none => flag.review is none
+        some(old_flag) => old_flag == Flag { ..flag, review: none }
+      }
+    })
+
+    tx.guard_rule("a flag only changes once, when a manager reviews it", flags_stay)
   }
 }

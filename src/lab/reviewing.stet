@@ -1,0 +1,47 @@
+// The quality manager's review of flags. Each flag is reviewed by itself, and only once.
+import error
+import server/http { Staff }
+import server/saved_state { Tx }
+import server/store { Page }
+import ../paging { Paging }
+import ./access
+import ./records { Decision, Flag, Justification, Review, Subject }
+import ./state { State }
+
+// A flag's certificate and check.
+pub type FlagKey = (Text, Text)
+
+// Returns the flag as it now is.
+pub fn review(
+  edit state: State,
+  tx: Tx,
+  key: FlagKey,
+  decision: Decision,
+  reason: Justification,
+) -> Flag {
+  access.permit(tx.role, :review_flag)
+  var flag = error.found(state.flags.get(key))
+  if flag.review is not none {
+    fail error.conflict("That flag has been reviewed.", code: "already_reviewed")
+  }
+
+  flag.review = Review { decision, reason, reviewed_at: tx.now, reviewed_by: tx.user_id }
+  state.flags.put(key, flag)
+  flag
+}
+
+// The subject says whose certificate it is, and so who has to be told.
+pub data Unreviewed { flag: Flag, subject: Subject }
+
+// In the order that their certificates were issued, so a standard's comes before those that cite
+// it.
+pub fn open_flags(
+  state: State,
+  _reader: Staff<Text>,
+  paging: Paging,
+) -> Page<(FlagKey, Unreviewed)> {
+  rows = state.flags.all_by(it => it.open)
+  rows.page<(FlagKey, Unreviewed)>(paging.from, paging.limit, (key, flag) => {
+    (key, Unreviewed { flag, subject: state.cited(key.0).subject })
+  })
+}
