@@ -15,6 +15,9 @@
 4. **What does correcting a standard's certificate do to those built on it?** They keep their
    figures and aren't flagged. But no new work is issued on a chain that holds a corrected
    certificate, since its figures are known to be wrong. The spec doesn't list this refusal.
+5. **Is a correction new work?** We assume so. It needs a sound chain on the day that it's issued,
+   and takes each standard's certificate of that day. So it doesn't inherit its original's flags,
+   which stay on the original until they're reviewed.
 
 ## Rules that must always hold
 

@@ -57,6 +57,7 @@ data NewOutsideCertificate is Json {
   unit: Unit,
   uncertainty: Uncertainty,
   valid_until: Date,
+  corrects: Text?,
 }
 
 fn add_outside(
@@ -65,13 +66,14 @@ fn add_outside(
   id: Str,
   new: NewOutsideCertificate,
 ) -> Response {
-  NewOutsideCertificate { lab, number, measurement, unit, uncertainty, valid_until } = new
+  NewOutsideCertificate { lab, number, measurement, unit, uncertainty, valid_until, corrects } = new
   draft = OutsideDraft {
     outside: Outside { lab, number },
     measurement,
     unit,
     uncertainty,
     valid_until,
+    corrects,
   }
 
   database.write(request, caller, (state, tx) => {

@@ -1,14 +1,10 @@
 import server/scenarios
 import ./scenes {
-  Lab, certified_standard, expect_refusal, is_flagged, manager, record_check, reread, review_flag,
-  with_server,
+  Lab, certificate_of, certified_standard, expect_refusal, is_flagged, manager, record_check,
+  reread, review_flag, with_server,
 }
 
 with scenarios
-
-fn certificate_of(standard: Str) -> Text {
-  manager().get("/standards/{standard}").text_at("certificate")
-}
 
 test "only a manager reviews a flag, and only once, and its customer sees why" {
   with_server(() => {

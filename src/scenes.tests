@@ -51,6 +51,14 @@ pub fn certified_standard(uncertainty: Str = "3", valid_until: Str = "2030-01-01
   id
 }
 
+pub fn certificate_of(standard: Str) -> Text {
+  manager().get("/standards/{standard}").text_at("certificate")
+}
+
+pub fn correct_outside(standard: Str, original: Str, body: Str = outside_body()) -> Reply {
+  record_outside(standard, body.trim_suffix("}") + `,"corrects":"` + original + `"}`)
+}
+
 pub fn of_standard(standard: Str) -> Subject { :standard(OwnStandard { standard }) }
 
 pub fn of_customer(customer: Str) -> Subject {
@@ -65,6 +73,7 @@ pub data Job is Json {
   unit: Text = "um",
   contributions: List<Contribution> = [Contribution { source: "repeatability", uncertainty: 4 }],
   valid_until: Text = "2030-01-01",
+  corrects: Text? = none,
 }
 
 pub fn Job.send(self, by: TestClient) -> Reply { by.post("/certificates", json.encode(self)) }

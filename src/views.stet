@@ -17,6 +17,8 @@ pub data CertificateView {
   valid_until: Date,
   issued_at: Moment,
   issued_by: Text,
+  corrects: Text?,
+  corrected_by: Text?,
   is_flagged: Bool,
   flags: List<FlagView>,
 }
@@ -43,6 +45,8 @@ pub fn certificate(id: Str, issued: Issued) -> CertificateView {
     valid_until: stored.valid_until,
     issued_at: stored.issued_at,
     issued_by: stored.issued_by,
+    corrects: stored.corrects,
+    corrected_by: issued.corrected_by,
     is_flagged: issued.is_flagged,
     flags: issued.flags.map(((check, it)) => flag(check, it)),
   }

@@ -24,6 +24,7 @@ fn fault(state: State, id: Str, subject: Subject, today: Date) -> Reason? {
   link = state.cited(id)
   if link.subject == subject { return :circular_chain }
   if flagging.is_flagged(state, id) { return :flagged_chain }
+  if state.correction_of(id) is not none { return :corrected_chain }
   if link.valid_until < today { return :expired_chain }
   none
 }

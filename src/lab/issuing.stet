@@ -25,6 +25,7 @@ pub data Draft is Json {
   contributions: Contributions,
   standards: StandardIds,
   valid_until: Date,
+  corrects: Text?,
 }
 
 // Returns the new certificate and its id.
@@ -42,6 +43,7 @@ pub fn issue(edit state: State, edit tx: Tx, draft: Draft) -> (Text, Certificate
     references,
     uncertainty: uncertainty.combine(parts) else fail Refusal { reason: :too_large },
     outside: none,
+    corrects: draft.corrects,
     valid_until: draft.valid_until,
     issued_at: tx.now,
     issued_by: tx.user_id,
@@ -73,6 +75,7 @@ pub data OutsideDraft {
   unit: Unit,
   uncertainty: Uncertainty,
   valid_until: Date,
+  corrects: Text?,
 }
 
 // Returns the new certificate and its id. This starts a new chain, whatever was wrong with the
@@ -92,6 +95,7 @@ pub fn record_outside(
     references: [],
     uncertainty: draft.uncertainty,
     outside: draft.outside,
+    corrects: draft.corrects,
     valid_until: draft.valid_until,
     issued_at: tx.now,
     issued_by: tx.user_id,
@@ -102,21 +106,46 @@ pub fn record_outside(
 
 // Returns the certificate's id.
 fn save(edit state: State, edit tx: Tx, certificate: Certificate) -> Text {
-  if certificate.valid_until < time.date(tx.now) { fail Refusal { reason: :already_expired } }
+  check_subject(state, certificate.subject)
+  if certificate.corrects is some(original) {
+    check_correction(state, certificate, original)
+  } else if certificate.valid_until < time.date(tx.now) {
+    // A correction may have a past date, since its original may have expired, or should have.
+    fail Refusal { reason: :already_expired }
+  }
 
   id = tx.new_id()
-  match certificate.subject {
-    :standard(OwnStandard { standard: standard_id }) => {
-      var standard = state.standards.get(standard_id)
-        else fail Refusal { reason: :unknown_standard, about: standard_id }
-      standard.certificate = id
-      state.standards.put(standard_id, standard)
+  state.certificates.insert(id, certificate)
+  if certificate.subject is :standard(own) {
+    _ = state.standards.update(own.standard, standard => {
+      // Correcting an older certificate mustn't displace a newer calibration.
+      if certificate.corrects is none or certificate.corrects == standard.certificate {
+        standard.certificate = id
+      }
+    })
+  }
+
+  id
+}
+
+fn check_subject(state: State, subject: Subject) {
+  match subject {
+    :standard(own) => if not state.standards.has(own.standard) {
+      fail Refusal { reason: :unknown_standard, about: own.standard }
     }
     :instrument(instrument) => if state.people.get(instrument.customer)?.role != :customer {
       fail Refusal { reason: :unknown_customer, about: instrument.customer }
     }
   }
+}
 
-  state.certificates.insert(id, certificate)
-  id
+// A certificate has at most one correction, so there's never doubt about which figures stand.
+fn check_correction(state: State, correction: Certificate, id: Str) {
+  original = state.certificates.get(id) else fail Refusal { reason: :unknown_original, about: id }
+  if original.subject.id() != correction.subject.id()
+      or (original.outside is none) != (correction.outside is none) {
+    fail Refusal { reason: :wrong_original, about: id }
+  }
+
+  if state.correction_of(id) is not none { fail Refusal { reason: :already_corrected, about: id } }
 }

@@ -10,6 +10,7 @@ import ./state { State }
 // A certificate, and what has become of it since it was issued.
 pub data Issued {
   certificate: Certificate,
+  corrected_by: Text? = none,
   is_flagged: Bool = false,
   flags: List<(Text, Flag)> = [],  // each with its check's id
 }
@@ -44,6 +45,7 @@ fn shown_to(viewer: Viewer, state: State, id: Str, stored: Certificate) -> Issue
   if not viewer.may_read(stored) { return none }
   Issued {
     certificate: stored,
+    corrected_by: state.correction_of(id),
     is_flagged: flagging.is_flagged(state, id),
     flags: flagging.flags_on(state, id),
   }

@@ -54,6 +54,7 @@ pub data Certificate {
   references: List<Reference>,
   uncertainty: Uncertainty,
   outside: Outside?,
+  corrects: Text?,
   valid_until: Date,
   issued_at: Moment,
   issued_by: Text,

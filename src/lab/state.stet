@@ -13,11 +13,12 @@ pub PersonIndexes is store.Indexes<Text, Person> {
   }
 }
 
-pub data CertificateIndexes { subject: store.Index<Text> }
+pub data CertificateIndexes { subject: store.Index<Text>, corrects: store.Index<Text> }
 
 pub CertificateIndexes is store.Indexes<Text, Certificate> {
   fn add_keys(edit self, _id: Text, certificate: Certificate) {
     @subject.add(certificate.subject.id())
+    if certificate.corrects is some(original) { @corrects.add_unique(original) }
   }
 }
 
@@ -61,6 +62,11 @@ pub fn State.token_holder(self, hash: Str) -> (Text, Role)? {
 // The certificate whose id another row holds.
 internal fn State.cited(self, id: Str) -> Certificate {
   @certificates.get(id) else panic("a row only cites a saved certificate, and none is removed")
+}
+
+internal fn State.correction_of(self, original: Str) -> Text? {
+  (id, _) = try @certificates.find(it => it.corrects, original)
+  id
 }
 
 pub State is saved_state.Stored {

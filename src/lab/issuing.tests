@@ -1,0 +1,80 @@
+import server/scenarios { day, move_clock }
+import ../scenes {
+  Job, Lab, admit, certificate_of, certified_standard, correct_outside, expect_refusal, is_flagged,
+  of_customer, of_standard, outside_body, record_check, reread, with_server,
+}
+
+with scenarios
+
+test "a correction points to its original, whose figures stay as they were" {
+  with_server(() => {
+    lab = Lab()
+    job = Job { subject: of_customer(lab.ann.id), standards: [certified_standard("3")] }
+    original = job.send(lab.tom)
+    id = original.text_at("id")
+    fix = Job { ..job, contributions: [], corrects: id }
+    correction = fix.send(lab.tom)
+    expect correction.text_at("corrects") == id and correction.text_at("uncertainty") == "3"
+
+    link = `"corrected_by":` + correction.json_at("id")
+    expect reread(original).body == original.body.replace(`"corrected_by":null`, link)
+    expect_refusal(fix.send(lab.tom), 409, "already_corrected")
+    expect Job { ..fix, corrects: correction.text_at("id") }.send(lab.tom).status() == 201
+  })
+}
+
+test "a correction can't move a certificate to someone else, or replace another lab's" {
+  with_server(() => {
+    (lab, block) = (Lab(), certified_standard())
+    job = Job { subject: of_customer(admit("bo", "customer").id), standards: [block] }
+    of_ann = lab.certify([block]).text_at("id")
+    expect_refusal(Job { ..job, corrects: of_ann }.send(lab.tom), 422, "wrong_original")
+    expect_refusal(Job { ..job, corrects: "unknown" }.send(lab.tom), 422, "unknown_original")
+
+    other = certified_standard()
+    of_other = Job { ..job, subject: of_standard(other), corrects: certificate_of(other) }
+    expect_refusal(of_other.send(lab.tom), 422, "wrong_original")
+    working = lab.standard_on([block])
+    expect_refusal(correct_outside(working, certificate_of(working)), 422, "wrong_original")
+  })
+}
+
+test "new work takes a standard's corrected figures, and never those that were wrong" {
+  with_server(() => {
+    (lab, primary) = (Lab(), certified_standard("0"))
+    working = lab.standard_on([primary])
+    expect correct_outside(primary, certificate_of(primary), outside_body("3")).status() == 201
+    expect_refusal(lab.certify([working]), 409, "corrected_chain")
+    expect lab.calibrate(working, [primary]).text_at("uncertainty") == "5"
+    expect lab.certify([working]).status() == 201
+  })
+}
+
+test "correcting a standard's older certificate leaves its newer one in use" {
+  with_server(() => {
+    block = certified_standard(valid_until: "2027-03-01")
+    older = certificate_of(block)
+    move_clock(day)
+    newer = scenes.record_outside(block).text_at("id")
+    expect correct_outside(block, older, outside_body("9", "2027-03-01")).status() == 201
+    expect certificate_of(block) == newer
+  })
+}
+
+test "a correction needs a sound chain, and leaves its original's flag for review" {
+  with_server(() => {
+    (lab, block) = (Lab(), certified_standard())
+    original = lab.certify([block])
+    _ = record_check(block, "failed")
+    fix = Job {
+      subject: of_customer(lab.ann.id),
+      standards: [block],
+      corrects: original.text_at("id"),
+    }
+
+    expect_refusal(fix.send(lab.tom), 409, "failed_standard")
+
+    correction = Job { ..fix, standards: [certified_standard()] }.send(lab.tom)
+    expect is_flagged(original) and not is_flagged(correction)
+  })
+}
