@@ -1,0 +1,55 @@
+// These find each route by themselves, including any that's added later. If one of them can't make
+// a request work, send that route one in `set_up_customer`.
+import server/access_test { Customer }
+import server/request_search
+import server/scenarios { anonymous }
+import server/two_worlds
+import ./lab/records { Instrument }
+import ./scenes {
+  Job, Lab, admit, certificate_of, correct_outside, certified_standard, manager, record_check,
+  review_flag, with_server,
+}
+
+// A customer with a corrected certificate, a flag that's been reviewed and one that's open.
+fn set_up_customer(name: Str) -> Customer {
+  lab = Lab { tom: admit("technician", "technician").client, ann: admit(name, "customer") }
+  spare = admit("spare", "technician")
+  expect manager().post("/people/{spare.id}/token", "").status() == 201
+
+  primary = certified_standard()
+  expect correct_outside(primary, certificate_of(primary)).status() == 201
+  job = Job {
+    subject: :instrument(Instrument { customer: lab.ann.id, description: "{name}'s micrometer" }),
+    standards: [lab.standard_on([primary])],
+  }
+
+  original = job.send(lab.tom).text_at("id")
+  expect Job { ..job, corrects: original }.send(lab.tom).status() == 201
+  check = record_check(primary, "failed").text_at("id")
+  expect review_flag(original, check, "cleared").status() == 201
+
+  Customer {
+    people: [lab.ann.client],
+    staff: [manager(), lab.tom],
+    staff_only: ["/people/*", "/standards/*", "/open-flags", "POST /certificates/*"],
+  }
+}
+
+test "each route keeps customers apart" with scenarios {
+  set_time_limit(5m)
+  access_test.run(with_server, set_up_customer)
+}
+
+test "no sequence of requests breaks a rule" (seed: request_search.Seed) with scenarios {
+  request_search.run(with_server, seed, set_up_customer)
+}
+
+test "no other customer can tell that Ann has a certificate" with scenarios {
+  two_worlds.run(with_server, worlds => {
+    (lab, bo, block) = (Lab(), admit("bo", "customer"), certified_standard())
+    _ = Lab { ..lab, ann: bo }.certify([block])
+    _ = worlds.secretly(owner: lab.tom, outsiders: [bo.client, anonymous()], () => lab.certify([
+      block,
+    ]))
+  })
+}
