@@ -9,7 +9,11 @@ import ./paging { Listing, Paging, listing }
 
 pub fn add_routes(edit router: http.Router<Text>) {
   router.read("GET /standards/:id/checks", list)
-  router.write("POST /standards/:id/checks", record)
+
+  // A failure has to be recorded however much work it flags, even if other writers wait for it.
+  router.with(http.Options { cpu: 60s, time_limit: 120s, memory: 8 << 30 }, group => {
+    group.write("POST /standards/:id/checks", record)
+  })
 }
 
 data CheckView is Json {

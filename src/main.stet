@@ -14,7 +14,7 @@ import ./certificates
 import ./checks
 import ./flags
 import ./lab/records { Role }
-import ./lab/state { database }
+import ./lab/state { database, store_options }
 import ./people
 import ./standards
 
@@ -52,7 +52,7 @@ fn main() {
 
   // Check the settings first, since opening the data may upgrade it, and that can't be undone.
   http_config.validate(host)
-  with saved_state.Store = database.open() {
+  with saved_state.Store = database.open(store_options) {
     cores.each(config.core_count(port), _ => {
       http.serve(
         host,

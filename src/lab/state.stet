@@ -1,6 +1,7 @@
 // The stored data, and the rules that every change has to follow. The tables are internal to this
 // folder, so a route only reaches them through functions that ask who is calling.
 import error
+import system
 import server/saved_state { Tx }
 import server/store
 import ./records { Certificate, Check, Flag, Person, Role, Standard }
@@ -52,6 +53,12 @@ pub type State {
 pub State is store.Tables
 
 pub const database = saved_state.Database<State>.new()
+
+// One change saves all of a failed check's flags, so the usual limit on its size would refuse the
+// very failures that matter most.
+pub const store_options: saved_state.Options = saved_state.Options {
+  max_change_bytes: system.no_limit,
+}
 
 // The id and the role of whoever holds the token with this hash.
 pub fn State.token_holder(self, hash: Str) -> (Text, Role)? {

@@ -1,0 +1,120 @@
+#!/usr/bin/env python3
+"""Tries the built server at size: the largest requests, a deep chain, and one failed check that
+flags everything. PROGRAM and PORT name the server. Pass a number of certificates to try more."""
+import http.client
+import json
+import os
+import subprocess
+import sys
+import threading
+import time
+from concurrent.futures import ThreadPoolExecutor
+
+CERTIFICATES = int(sys.argv[1]) if len(sys.argv) > 1 else 20_000
+DEPTH = 1_000
+MANAGER = "the-quality-managers-token"
+per_thread = threading.local()
+
+
+def start():
+    per_thread.connection = None
+    settings = {**os.environ, "MANAGER_TOKENS": f"quinn:{MANAGER}"}
+    with open("server.log", "a") as log:
+        server = subprocess.Popen(os.environ["PROGRAM"], env=settings, stdout=subprocess.PIPE, stderr=log)
+    assert server.stdout.readline(), "the server didn't start"
+    return server
+
+
+def call(token, path, body=None, expect=None):
+    if not getattr(per_thread, "connection", None):
+        per_thread.connection = http.client.HTTPConnection("127.0.0.1", int(os.environ["PORT"]), timeout=120)
+    headers = {"authorization": f"Bearer {token}", "content-type": "application/json"}
+    per_thread.connection.request("POST" if body else "GET", path, body and json.dumps(body), headers)
+    reply = per_thread.connection.getresponse()
+    text = reply.read()
+    assert reply.status == (expect or (201 if body else 200)), (path, reply.status, text[:300])
+    return json.loads(text)
+
+
+def every_item(path):
+    page = {"next": ""}
+    while page["next"] is not None:
+        page = call(MANAGER, f"{path}?limit=200&from={page['next']}")
+        yield from page["items"]
+
+
+def longest(size):
+    return "\x01" * size  # JSON takes six bytes for each of these.
+
+
+def add_standard():
+    return call(MANAGER, "/standards", {"name": longest(200)})["id"]
+
+
+def figures(measurement="1 um high"):
+    return {"measurement": measurement, "unit": "u" * 40, "valid_until": "9999-12-31"}
+
+
+def certified_standard():
+    standard = add_standard()
+    outside = {"lab": longest(200), "number": longest(200), "uncertainty": "1000000"}
+    call(MANAGER, f"/standards/{standard}/outside-certificates", {**figures(longest(4000)), **outside})
+    return standard
+
+
+def job(subject, standards):
+    return {**figures(), "subject": subject, "standards": standards, "contributions": []}
+
+
+def of_standard(standard):
+    return {"kind": "standard", "standard": standard}
+
+
+server = start()
+try:
+    tom = call(MANAGER, "/people", {"name": longest(200), "role": "technician"})["token"]
+    ann = call(MANAGER, "/people", {"name": "Ann", "role": "customer"})
+    gauge = {"kind": "instrument", "customer": ann["id"], "description": "gauge"}
+
+    # The largest certificate, and a full page of them.
+    largest = job({**gauge, "description": longest(200)}, [certified_standard() for _ in range(50)])
+    largest["measurement"] = longest(4000)
+    largest["contributions"] = [{"source": longest(200), "uncertainty": "99999999.999999999"}] * 100
+    assert call(tom, "/certificates", largest, 422)["error"] == "too_large"
+    largest["contributions"] = [{"source": longest(200), "uncertainty": "500000"}] * 56
+    largest["contributions"] += [{"source": longest(200), "uncertainty": 0}] * 44
+    for _ in range(200):
+        assert call(tom, "/certificates", largest)["uncertainty"] == "8000000"
+    assert len(list(every_item("/certificates"))) == 250
+
+    # A deep chain, with much work on its first link.
+    chain = [certified_standard()]
+    for _ in range(DEPTH):
+        chain.append(add_standard())
+        call(tom, "/certificates", job(of_standard(chain[-1]), [chain[-2]]))
+    circle = job(of_standard(chain[0]), [chain[-1]])
+    assert call(tom, "/certificates", circle, 409)["error"] == "circular_chain"
+    distant = call(tom, "/certificates", job(gauge, [chain[-1]]))
+    with ThreadPoolExecutor(16) as pool:
+        for _ in pool.map(lambda _: call(tom, "/certificates", job(gauge, [chain[1]]))["id"], range(CERTIFICATES)):
+            pass
+
+    per_thread.connection = None  # It may have been idle for too long.
+    began = time.monotonic()
+    failure = call(MANAGER, f"/standards/{chain[0]}/checks", {"outcome": "failed", "note": longest(2000)})
+    print(f"flagged {failure['certificates_flagged']} certificates in {time.monotonic() - began:.2f} s")
+    assert failure["certificates_flagged"] == DEPTH + 1 + CERTIFICATES
+
+    # The flags are really on the disk.
+    server.kill()
+    server.wait()
+    server = start()
+    assert sum(1 for _ in every_item("/open-flags")) == failure["certificates_flagged"]
+    assert call(ann["token"], f"/certificates/{distant['id']}")["is_flagged"]
+    review = {"decision": "upheld", "reason": longest(2000)}
+    call(MANAGER, f"/certificates/{distant['id']}/flags/{failure['id']}/review", review)
+
+    server.terminate()
+    assert server.wait(30) == 0, "the server didn't stop cleanly"
+finally:
+    server.kill()
