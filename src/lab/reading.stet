@@ -15,8 +15,17 @@ pub data Issued {
   flags: List<(Text, Flag)> = [],  // each with its check's id
 }
 
+// Whether a certificate may be shown: a customer only sees those for their own instruments.
+spec fn is_for(viewer: Viewer, stored: Certificate) -> Bool {
+  viewer.role is not :customer
+    or (stored.subject is :instrument(instrument) and instrument.customer == viewer.id)
+}
+
 // One that the viewer may not read gets 404, as if it didn't exist.
 pub fn certificate(state: State, viewer: Viewer, id: Str) -> Issued {
+  claim succeeds == (state.certificates.row(id) is some(stored) and is_for(viewer, stored))
+  claim if succeeds { state.certificates.row(id) == result.certificate }
+
   error.found(shown_to(viewer, state, id, error.found(state.certificates.get(id))))
 }
 
@@ -27,6 +36,10 @@ pub fn certificates(
   subject: Text?,
   paging: Paging,
 ) -> Page<(Text, Issued)> {
+  claim if succeeds {
+    every (_, issued) in result.items { is_for(viewer, issued.certificate) }
+  }
+
   // `shown_to` decides what's shown. This only saves a customer from scanning everyone's.
   narrowed = if subject is none and viewer.role is :customer { some(viewer.id) } else { subject }
   if narrowed is some(subject_id) {

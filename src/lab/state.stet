@@ -91,13 +91,16 @@ pub State is saved_state.Stored {
     is_technician = tx.role == Role.technician.level
 
     manager_admits = people.all_changes(before.people, (_, _, _) => is_manager)
-    tx.guard_rule("only a manager decides who may sign in", manager_admits)
+    kept_manager_admits = tx.keeps_rule("only a manager decides who may sign in", manager_admits)
+    proved require kept_manager_admits
 
     standards_stay = standards.all_changes(before.standards, (_, _, row) => row is not none)
-    tx.guard_rule("a standard is never removed", standards_stay)
+    kept_standards_stay = tx.keeps_rule("a standard is never removed", standards_stay)
+    proved require kept_standards_stay
 
     certificates_stay = certificates.all_old_rows(before.certificates, _ => false)
-    tx.guard_rule("an issued certificate never changes", certificates_stay)
+    kept_certificates_stay = tx.keeps_rule("an issued certificate never changes", certificates_stay)
+    proved require kept_certificates_stay
 
     issuer_is_allowed = certificates.all_changes(before.certificates, (_, _, row) => {
       certificate = row else return true
@@ -105,10 +108,11 @@ pub State is saved_state.Stored {
         and if certificate.references.is_empty() { is_manager } else { is_technician }
     })
 
-    tx.guard_rule(
+    kept_issuer_is_allowed = tx.keeps_rule(
       "only a manager begins a chain, and only a technician adds to one",
       issuer_is_allowed,
     )
+    proved require kept_issuer_is_allowed
 
     // Flagging relies on this, and it also means that no chain of certificates is a loop.
     cites_earlier = certificates.all_changes(before.certificates, (id, _, row) => {
@@ -119,10 +123,12 @@ pub State is saved_state.Stored {
     tx.guard_rule("a certificate only cites earlier ones", cites_earlier)
 
     checks_stay = checks.all_old_rows(before.checks, _ => false)
-    tx.guard_rule("a recorded check never changes", checks_stay)
+    kept_checks_stay = tx.keeps_rule("a recorded check never changes", checks_stay)
+    proved require kept_checks_stay
 
     manager_checks = checks.all_changes(before.checks, (_, _, _) => is_manager)
-    tx.guard_rule("only a manager records a check", manager_checks)
+    kept_manager_checks = tx.keeps_rule("only a manager records a check", manager_checks)
+    proved require kept_manager_checks
 
     flags_stay = flags.all_changes(before.flags, (_, old_row, new_row) => {
       flag = new_row else return false
@@ -132,6 +138,8 @@ pub State is saved_state.Stored {
       }
     })
 
-    tx.guard_rule("a flag only changes once, when a manager reviews it", flags_stay)
+    kept_flags_stay =
+      tx.keeps_rule("a flag only changes once, when a manager reviews it", flags_stay)
+    proved require kept_flags_stay
   }
 }
