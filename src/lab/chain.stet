@@ -7,11 +7,65 @@ import ./records { Reference, Subject }
 import ./refusals { Reason, Refusal }
 import ./state { State }
 
+// Whether the first of these certificates is among the references, and each one cites the next.
+internal spec fn is_path(state: State, references: [Reference], path: [Text]) -> Bool {
+  path.size > 0 and references.any(it => it.certificate == path[0]) and every at in 1..path.size {
+    state.certificates.row(path[at - 1]) is some(link)
+      and link.references.any(it => it.certificate == path[at])
+  }
+}
+
+// Whether the certificate is in date, isn't itself for `subject`, and has only cleared flags.
+internal spec fn is_sound(state: State, id: Text, subject: Subject, today: Date) -> Bool {
+  state.certificates.row(id) is some(link)
+    and today <= link.valid_until
+    and link.subject != subject
+    and flagging.has_only_cleared_flags(state, id)
+}
+
+// Whether every certificate that the references lead to is sound, however far up it is.
+internal spec fn is_sound_chain(
+  state: State,
+  references: [Reference],
+  subject: Subject,
+  today: Date,
+) -> Bool {
+  every path: [Text] {
+    if is_path(state, references, path) { is_sound(state, path[path.size - 1], subject, today) }
+  }
+}
+
 // Fails with the nearest fault in the chain that a certificate with these references would have.
 internal fn check(state: State, references: [Reference], subject: Subject, today: Date) {
+  claim if succeeds { is_sound_chain(state, references, subject, today) }
+
   links = graph.reachable(references.map(it => it.certificate), id => cited_by(state, id))
   for id in links {
     if fault(state, id, subject, today) is some(reason) { fail Refusal { reason, about: id } }
+  }
+
+  prove every path: [Text] {
+    if is_path(state, references, path) { links.has(path[path.size - 1]) }
+  } by {
+    path_stays_in(links, state, references, path)
+  }
+}
+
+// Whether the set has each reference, and all that its own members cite.
+spec fn is_closed(links: Set<Text>, state: State, references: [Reference]) -> Bool {
+  references.all(it => links.has(it.certificate)) and every id in links {
+    if state.certificates.row(id) is some(link) {
+      link.references.all(it => links.has(it.certificate))
+    }
+  }
+}
+
+proof fn path_stays_in(links: Set<Text>, state: State, references: [Reference], path: [Text]) {
+  require is_closed(links, state, references), is_path(state, references, path)
+  claim links.has(path[path.size - 1])
+
+  if path.size > 1 {
+    path_stays_in(links, state, references, path[..path.size - 1])
   }
 }
 
@@ -21,6 +75,8 @@ fn cited_by(state: State, id: Str) -> List<Text> {
 
 // Why a certificate for `subject` can't rest on the certificate `id`.
 fn fault(state: State, id: Str, subject: Subject, today: Date) -> Reason? {
+  claim if result is none { is_sound(state, id, subject, today) }
+
   link = state.cited(id)
   if link.subject == subject { return :circular_chain }
   if flagging.is_flagged(state, id) { return :flagged_chain }

@@ -30,6 +30,16 @@ internal fn flags_on(state: State, certificate: Str) -> List<(Text, Flag)> {
   state.flags.all().under(certificate).to_list().map((((_, check), flag)) => (check, flag))
 }
 
+internal spec fn has_only_cleared_flags(state: State, certificate: Str) -> Bool {
+  every check: Text {
+    if state.flags.row((certificate, check)) is some(flag) {
+      flag.review is some(review) and review.decision is :cleared
+    }
+  }
+}
+
 internal fn is_flagged(state: State, certificate: Str) -> Bool {
+  claim result == not has_only_cleared_flags(state, certificate)
+
   state.flags.all().under(certificate).values().any(flag => flag.stands())
 }

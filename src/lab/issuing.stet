@@ -28,8 +28,44 @@ pub data Draft is Json {
   corrects: Text?,
 }
 
+spec fn states_its_doubt(certificate: Certificate) -> Bool {
+  uncertainty.is_combination(
+    certificate.uncertainty,
+    certificate.contributions.map(it => it.uncertainty)
+      + certificate.references.map(it => it.uncertainty),
+  )
+}
+
+// Whether the reference is to a standard in service, and has the figure on its certificate.
+spec fn is_current(state: State, reference: Reference, unit: Text) -> Bool {
+  state.standards.row(reference.standard) is some(standard)
+    and standard.is_in_service
+    and standard.certificate == reference.certificate
+    and state.certificates.row(reference.certificate) is some(cited)
+    and cited.uncertainty == reference.uncertainty
+    and cited.unit == unit
+}
+
 // Returns the new certificate and its id.
 pub fn issue(edit state: State, edit tx: Tx, draft: Draft) -> (Text, Certificate) {
+  claim if succeeds { state.certificates.row(result.0) == result.1 }
+  claim if succeeds {
+    chain.is_sound_chain(old state, result.1.references, result.1.subject, time.date(old tx.now))
+  }
+
+  // It takes in all that the technician supplied, and each standard that they named.
+  claim if succeeds {
+    result.1.contributions == draft.contributions and states_its_doubt(result.1)
+  }
+
+  claim if succeeds {
+    result.1.references.size == draft.standards.size
+      and every at, reference in result.1.references {
+        reference.standard == draft.standards[at]
+          and is_current(old state, reference, result.1.unit)
+      }
+  }
+
   access.permit(tx.role, :issue)
   references = draft.standards.map(id => reference_to(state, id, draft.unit))
   chain.check(state, references, draft.subject, time.date(tx.now))
@@ -53,6 +89,8 @@ pub fn issue(edit state: State, edit tx: Tx, draft: Draft) -> (Text, Certificate
 }
 
 fn reference_to(state: State, id: Str, unit: Unit) -> Reference {
+  claim if succeeds { result.standard == id and is_current(state, result, unit) }
+
   standard = state.standards.get(id) else fail Refusal { reason: :unknown_standard, about: id }
   if not standard.is_in_service { fail Refusal { reason: :failed_standard, about: id } }
   certificate_id = standard.certificate
