@@ -17,6 +17,30 @@ pub fn record(
   outcome: Outcome,
   note: Note,
 ) -> (Text, Check) {
+  // A new id has no flags yet, but the prover doesn't know that of ids.
+  claim if succeeds and flagging.has_flagged_nothing(old state, result.0) {
+    (old state).standards.row(standard_id) is some(before) and match outcome {
+      :passed => flagging.has_flagged_nothing(state, result.0)
+      :failed => flagging.has_flagged_exactly(
+        state,
+        result.0,
+        standard_id,
+        before.last_good_check else standard_id,
+      )
+    }
+  }
+
+  claim if succeeds {
+    state.standards.row(standard_id) is some(after)
+      and after.is_in_service == (outcome is :passed)
+      and after.last_good_check
+        == if outcome is :passed {
+          some(result.0)
+        } else {
+          (old state).standards.row(standard_id)?.last_good_check
+        }
+  }
+
   access.permit(tx.role, :record_check)
   var standard = error.found(state.standards.get(standard_id))
   id = tx.new_id()

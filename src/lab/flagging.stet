@@ -2,20 +2,71 @@
 import ./records { Certificate, Flag }
 import ./state { State }
 
+internal spec fn has_flag(state: State, certificate: Str, check: Str) -> Bool {
+  state.flags.row((certificate, check)) is not none
+}
+
+// Whether the check has flagged each certificate after `since` that used the standard or cites an
+// earlier one that it flagged, and no other. Only one set of certificates fits that.
+internal spec fn has_flagged_exactly(state: State, check: Str, standard: Str, since: Str) -> Bool {
+  every id: Text {
+    has_flag(state, id, check)
+      == (id > since
+        and state.certificates.row(id) is some(certificate)
+        and certificate.references.any(
+          it => it.standard == standard
+            or (it.certificate < id and has_flag(state, it.certificate, check))
+        ))
+  }
+}
+
+internal spec fn has_flagged_nothing(state: State, check: Str) -> Bool {
+  every id: Text { not has_flag(state, id, check) }
+}
+
 // Flags the work that relied on `flag.standard` after the id `since`, and returns how many
 // certificates that is. It's all done in the change that records the check, so nobody can issue on
 // a certificate that's still waiting for its flag.
 internal fn raise(edit state: State, check: Str, since: Str, flag: Flag) -> Int {
+  claim if has_flagged_nothing(old state, check) {
+    has_flagged_exactly(state, check, flag.standard, since)
+  }
+
   suspects = find_suspects(state, flag.standard, since)
-  for id in suspects { state.flags.insert((id, check), flag) }
+  for id in suspects {
+    invariant if has_flagged_nothing(old state, check) {
+      every other: Text {
+        has_flag(state, other, check) == (suspects.has(other) and not _rest.has(other))
+      }
+    }
+
+    state.flags.insert((id, check), flag)
+  }
+
   suspects.size
+}
+
+spec fn is_due(state: State, id: Str, standard: Str, suspects: Set<Text>) -> Bool {
+  state.certificates.row(id) is some(certificate)
+    and certificate.references.any(
+      it => it.standard == standard or (it.certificate < id and suspects.has(it.certificate))
+    )
 }
 
 // A certificate only cites earlier ones, so one pass in the order of issue reaches any depth.
 fn find_suspects(state: State, standard: Str, since: Str) -> Set<Text> {
+  claim every id: Text {
+    result.has(id) == (id > since and is_due(state, id, standard, result))
+  }
+
   var suspects = Set<Text>()
-  for row in state.certificates.all().after(since) {
-    if is_suspect(row.value(), standard, suspects) { suspects.add(row.key()) }
+  ids = state.certificates.all().after(since).keys()
+  for done, id in ids {
+    invariant every other: Text {
+      suspects.has(other) == (ids[..done].has(other) and is_due(state, other, standard, suspects))
+    }
+
+    if is_suspect(state.cited(id), standard, suspects) { suspects.add(id) }
   }
 
   suspects
@@ -41,5 +92,12 @@ internal spec fn has_only_cleared_flags(state: State, certificate: Str) -> Bool 
 internal fn is_flagged(state: State, certificate: Str) -> Bool {
   claim result == not has_only_cleared_flags(state, certificate)
 
-  state.flags.all().under(certificate).values().any(flag => flag.stands())
+  for row in state.flags.all().under(certificate) {
+    if row.value().stands() {
+      prove state.flags.row((certificate, row.key().1)) == row.value()
+      return true
+    }
+  }
+
+  false
 }
