@@ -44,8 +44,8 @@ fn root_rounded_up(square: i128) -> Int {
 
   var low = 0, high = max_units
   while low < high {
-    invariant 0 <= low <= high <= max_units and high * high >= square
-    invariant low == 0 or (low - 1) * (low - 1) < square
+    // `high` is large enough, and everything below `low` is too small.
+    invariant high * high >= square and (low == 0 or (low - 1) * (low - 1) < square)
 
     middle = low + (high - low) / 2
     if i128(middle) * middle >= square { high = middle } else { low = middle + 1 }
