@@ -31,7 +31,7 @@ test "an outside certificate needs a manager, a standard, a sound figure and a d
     block = add_standard("gauge block")
     tom = admit("tom", "technician").client
     expect tom.post("/standards/{block}/outside-certificates", outside_body()).status() == 403
-    expect_refusal(record_outside("unknown"), 422, "unknown_standard")
+    expect record_outside("unknown").status() == 404
     for figure in ["-1", "0.0000000001", "1000000001", "NaN"] {
       expect record_outside(block, outside_body(figure)).status() == 400
     }

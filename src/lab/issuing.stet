@@ -1,4 +1,5 @@
 // Issuing certificates.
+import error
 import json { Json }
 import time { Date }
 import server/saved_state { Tx }
@@ -125,6 +126,8 @@ pub fn record_outside(
   draft: OutsideDraft,
 ) -> (Text, Certificate) {
   access.permit(tx.role, :record_outside)
+  if not state.standards.has(standard) { fail error.not_found() }
+
   certificate = Certificate {
     subject: :standard(OwnStandard { standard }),
     measurement: draft.measurement,
