@@ -30,3 +30,27 @@
 5. A flag stays until the quality manager reviews it, and the review is kept for good.
 6. A customer reads only their own certificates.
 7. Only a technician issues a certificate, and only the quality manager records a check.
+
+## Other rules
+
+- A standard that fails a check can't be named on a certificate until it passes one. A new
+  certificate for it doesn't put it back in service, and doesn't count as a good check.
+- If a standard has never passed a check, a failure flags all the work that ever relied on it.
+- A failure doesn't flag the standard's own certificate.
+- A good check lifts no flag, and clearing a standard's flag doesn't clear those further down.
+- Each failed check raises its own flags, even on work that was cleared after an earlier failure.
+- Checks have no schedule, so a standard that's overdue for one can still be used.
+- New work relies on a standard's latest calibration, as it has been corrected.
+- A chain is circular if it holds any certificate, old or new, for the standard being calibrated.
+- A certificate is in date through the whole of `valid_until`, in UTC. Only a correction may be
+  issued with a date that has passed.
+- A certificate and the standards that it names must have the same unit, spelled the same way.
+  Nothing is converted, and no coverage factor is applied.
+- A certificate is corrected at most once. After that, correct the correction.
+- A correction is for the same standard or customer as its original. Only an outside certificate
+  corrects an outside certificate, and it corrects no other kind.
+- A customer gets 404 for anyone else's certificate, including those of the lab's standards. Their
+  own shows each standard's name and uncertainty.
+- A certificate names 1 to 50 different standards, and has up to 100 contributions. Names take up
+  to 200 bytes, units 40, measurements 4,000, and notes and reasons 2,000.
+- People and standards are never removed or renamed. A person leaves by losing their token.
