@@ -98,6 +98,18 @@ pub State is saved_state.Stored {
     kept_standards_stay = tx.keeps_rule("a standard is never removed", standards_stay)
     proved require kept_standards_stay
 
+    is_checking = checks.size() > before.checks.size()
+    standing_follows_checks = standards.all_changes(before.standards, (_, old_row, new_row) => {
+      (some(was), some(standard)) = (old_row, new_row) else return true
+      is_checking
+        or (standard.last_good_check == was.last_good_check
+          and standard.is_in_service == was.is_in_service)
+    })
+
+    kept_standing =
+      tx.keeps_rule("only a check passes or fails a standard", standing_follows_checks)
+    proved require kept_standing
+
     certificates_stay = certificates.all_old_rows(before.certificates, _ => false)
     kept_certificates_stay = tx.keeps_rule("an issued certificate never changes", certificates_stay)
     proved require kept_certificates_stay

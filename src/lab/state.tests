@@ -77,6 +77,18 @@ test "a manager begins a chain and a technician adds to it, each in their own na
   )
 }
 
+test "only a check passes or fails a standard" {
+  checked = each(
+    Standard { name: "block", last_good_check: "k" },
+    Standard { name: "block", is_in_service: false },
+  )
+  expect not is_allowed(:manager, state => state.standards.put("s", checked))
+  expect is_allowed(:manager, state => {
+    state.standards.put("s", checked)
+    state.checks.put("k2", failure)
+  })
+}
+
 test "a certificate only cites earlier ones" {
   (id, cited) = each(("c1", "c2"), ("c3", "c3"), ("c3", "c0"))
   expect not is_allowed(:technician, state => state.certificates.put(id, certificate_citing([
