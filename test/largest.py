@@ -1,6 +1,7 @@
 #!/usr/bin/env python3
 """Tries the built server at size: the largest requests, a deep chain, and one failed check that
-flags everything. PROGRAM and PORT name the server. Pass a number of certificates to try more."""
+flags everything. It also times a customer's lookups of another's certificates. PROGRAM and PORT
+name the server. Pass a number of certificates to try more."""
 import http.client
 import json
 import os
@@ -41,6 +42,12 @@ def every_item(path):
     while page["next"] is not None:
         page = call(MANAGER, f"{path}?limit=200&from={page['next']}")
         yield from page["items"]
+
+
+def seconds_to_list_nothing(token, subject):
+    began = time.monotonic()
+    assert call(token, f"/certificates?subject={subject}") == {"items": [], "next": None}
+    return time.monotonic() - began
 
 
 def longest(size):
@@ -100,6 +107,15 @@ try:
             pass
 
     per_thread.connection = None  # It may have been idle for too long.
+
+    # The wait doesn't tell Bo how much work Ann has. A busy machine only adds time, so this takes
+    # the quickest of many tries.
+    bo = call(MANAGER, "/people", {"name": "Bo", "role": "customer"})["token"]
+    waits = [[seconds_to_list_nothing(bo, subject) for subject in (ann["id"], "0" * 32)] for _ in range(200)]
+    for_ann, for_nobody = map(min, zip(*waits))
+    print(f"Bo waited {for_ann * 1000:.2f} ms for Ann's id, and {for_nobody * 1000:.2f} ms for nobody's")
+    assert for_ann < 2 * for_nobody
+
     began = time.monotonic()
     failure = call(MANAGER, f"/standards/{chain[0]}/checks", {"outcome": "failed", "note": longest(2000)})
     print(f"flagged {failure['certificates_flagged']} certificates in {time.monotonic() - began:.2f} s")

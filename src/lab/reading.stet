@@ -40,8 +40,11 @@ pub fn certificates(
     every (_, issued) in result.items { is_for(viewer, issued.certificate) }
   }
 
-  // `shown_to` decides what's shown. This only saves a customer from scanning everyone's.
-  narrowed = if subject is none and viewer.role is :customer { some(viewer.id) } else { subject }
+  // `shown_to` decides what's shown, but each row that it skips takes time. So a customer only
+  // walks their own, or the wait would tell them how many someone else has.
+  narrowed = if viewer.role is :customer { some(viewer.id) } else { subject }
+  if subject is not none and subject != narrowed { return Page<(Text, Issued)> {} }
+
   if narrowed is some(subject_id) {
     rows = state.certificates.all_with_key(it => it.subject, subject_id)
     rows.page<(Text, Issued)>(paging.from, paging.limit, (id, row) => {
