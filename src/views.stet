@@ -32,6 +32,13 @@ pub data FlagView { check: Text, standard: Text, raised_at: Moment, review: Revi
 pub FlagView is Json { writes_null = true }
 
 pub fn certificate(id: Str, issued: Issued) -> CertificateView {
+  // What's become of the certificate reaches its reader unchanged.
+  claim result.is_flagged == issued.is_flagged and result.corrected_by == issued.corrected_by
+  claim result.flags.size == issued.flags.size and every at, shown in result.flags {
+    FlagView { check, standard, raised_at, review } = shown
+    issued.flags[at] == (check, Flag { standard, raised_at, review })
+  }
+
   stored = issued.certificate
   CertificateView {
     id,

@@ -76,8 +76,19 @@ fn is_suspect(certificate: Certificate, standard: Str, suspects: Set<Text>) -> B
   certificate.references.any(it => it.standard == standard or suspects.has(it.certificate))
 }
 
-// A certificate's flags, oldest first, each with the id of the check that raised it.
+// Whether these are all of the certificate's flags as they're stored, each once, oldest first.
+internal spec fn are_flags_on(state: State, certificate: Str, flags: [(Text, Flag)]) -> Bool {
+  every (check, flag) in flags { state.flags.row((certificate, check)) == flag }
+    and every check: Text {
+      if has_flag(state, certificate, check) { flags.any(it => it.0 == check) }
+    }
+    and every at in 1..flags.size { flags[at - 1].0 < flags[at].0 }
+}
+
+// Each flag comes with the id of the check that raised it.
 internal fn flags_on(state: State, certificate: Str) -> List<(Text, Flag)> {
+  claim are_flags_on(state, certificate, result)
+
   state.flags.all().under(certificate).to_list().map((((_, check), flag)) => (check, flag))
 }
 

@@ -71,7 +71,17 @@ internal fn State.cited(self, id: Str) -> Certificate {
   @certificates.get(id) else panic("a row only cites a saved certificate, and none is removed")
 }
 
+// Whether `correction` corrects the original or, if it's none, nothing does.
+internal spec fn State.is_corrected_by(self, original: Str, correction: Text?) -> Bool {
+  match correction {
+    some(id) => @certificates.row(id)?.corrects == original
+    none => every id: Text { @certificates.row(id)?.corrects != original }
+  }
+}
+
 internal fn State.correction_of(self, original: Str) -> Text? {
+  claim @is_corrected_by(original, result)
+
   (id, _) = try @certificates.find(it => it.corrects, original)
   id
 }
