@@ -6,7 +6,7 @@ import server/store { Page }
 import ../paging { Paging }
 import ./access
 import ./flagging
-import ./records { Check, Flag, Note, Outcome }
+import ./records { Check, Flag, Note, Outcome, Role }
 import ./state { State }
 
 // Returns the new check and its id.
@@ -17,6 +17,30 @@ pub fn record(
   outcome: Outcome,
   note: Note,
 ) -> (Text, Check) {
+  claim succeeds == (old tx.role == Role.manager.level and (old state).standards.has(standard_id))
+
+  // It saves one check, which says what the manager said.
+  claim if succeeds {
+    (id, check) = result
+    state.checks.row(id) == check and state.checks.differs_only_at(old state.checks, id)
+  }
+
+  claim if succeeds {
+    (_, check) = result
+    check.standard == standard_id
+      and check.outcome == outcome
+      and check.note == note
+      and check.checked_at == old tx.now
+      and check.checked_by == old tx.user_id
+  }
+
+  // It leaves the other standards alone, and the other checks' flags.
+  claim if succeeds {
+    state.standards.differs_only_at(old state.standards, standard_id)
+  }
+
+  claim if succeeds { flagging.has_same_flags_but(state, old state, result.0) }
+
   // A new id has no flags yet, but the prover doesn't know that of ids.
   claim if succeeds and flagging.has_flagged_nothing(old state, result.0) {
     (old state).standards.row(standard_id) is some(before) and match outcome {

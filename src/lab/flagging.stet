@@ -24,6 +24,13 @@ internal spec fn has_flagged_nothing(state: State, check: Str) -> Bool {
   every id: Text { not has_flag(state, id, check) }
 }
 
+// Whether every flag is as it was, apart from any that this check raised.
+internal spec fn has_same_flags_but(state: State, before: State, check: Str) -> Bool {
+  every key: (Text, Text) {
+    if key.1 != check { state.flags.row(key) == before.flags.row(key) }
+  }
+}
+
 // Flags the work that relied on `flag.standard` after the id `since`, and returns how many
 // certificates that is. It's all done in the change that records the check, so nobody can issue on
 // a certificate that's still waiting for its flag.
@@ -32,8 +39,11 @@ internal fn raise(edit state: State, check: Str, since: Str, flag: Flag) -> Int 
     has_flagged_exactly(state, check, flag.standard, since)
   }
 
+  claim has_same_flags_but(state, old state, check)
+
   suspects = find_suspects(state, flag.standard, since)
   for id in suspects {
+    invariant has_same_flags_but(state, old state, check)
     invariant if has_flagged_nothing(old state, check) {
       every other: Text {
         has_flag(state, other, check) == (suspects.has(other) and not _rest.has(other))

@@ -5,7 +5,7 @@ import server/saved_state { Tx }
 import server/store { Page }
 import ../paging { Paging }
 import ./access
-import ./records { Decision, Flag, Justification, Review, Subject }
+import ./records { Decision, Flag, Justification, Review, Role, Subject }
 import ./state { State }
 
 // A flag's certificate and check.
@@ -19,6 +19,21 @@ pub fn review(
   decision: Decision,
   reason: Justification,
 ) -> Flag {
+  claim succeeds
+    == (tx.role == Role.manager.level
+      and (old state).flags.row(key) is some(was)
+      and was.review is none)
+
+  // It saves the manager's own decision and reason, on that flag alone.
+  claim if succeeds {
+    given = Review { decision, reason, reviewed_at: tx.now, reviewed_by: tx.user_id }
+    (old state).flags.row(key) is some(was) and result == Flag { ..was, review: given }
+  }
+
+  claim if succeeds {
+    state.flags.row(key) == result and state.flags.differs_only_at(old state.flags, key)
+  }
+
   access.permit(tx.role, :review_flag)
   var flag = error.found(state.flags.get(key))
   if flag.review is not none {
