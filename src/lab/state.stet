@@ -108,17 +108,31 @@ pub State is saved_state.Stored {
     kept_standards_stay = tx.keeps_rule("a standard is never removed", standards_stay)
     proved require kept_standards_stay
 
-    is_checking = checks.size() > before.checks.size()
-    standing_follows_checks = standards.all_changes(before.standards, (_, old_row, new_row) => {
-      (some(was), some(standard)) = (old_row, new_row) else return true
-      is_checking
-        or (standard.last_good_check == was.last_good_check
-          and standard.is_in_service == was.is_in_service)
+    // Flagging starts from a standard's last good check, so moving that would hide its work.
+    standing_needs_check = standards.all_changes(before.standards, (id, old_row, new_row) => {
+      standard = new_row else return true
+      was = old_row else Standard { name: standard.name }
+      (standard.last_good_check, standard.is_in_service) == (was.last_good_check, was.is_in_service)
+        or not checks.all_changes(before.checks, (_, _, check) => check?.standard != id)
     })
 
-    kept_standing =
-      tx.keeps_rule("only a check passes or fails a standard", standing_follows_checks)
-    proved require kept_standing
+    kept_standing_needs_check =
+      tx.keeps_rule("only its own check passes or fails a standard", standing_needs_check)
+    proved require kept_standing_needs_check
+
+    check_sets_standing = checks.all_changes(before.checks, (id, _, row) => {
+      check = row else return true
+      standard = standards.get(check.standard) else return false
+      match check.outcome {
+        :passed => standard.is_in_service and standard.last_good_check == id
+        :failed => not standard.is_in_service
+          and standard.last_good_check == before.standards.get(check.standard)?.last_good_check
+      }
+    })
+
+    kept_check_sets_standing =
+      tx.keeps_rule("a standard stands as its new check says", check_sets_standing)
+    proved require kept_check_sets_standing
 
     certificates_stay = certificates.all_old_rows(before.certificates, _ => false)
     kept_certificates_stay = tx.keeps_rule("an issued certificate never changes", certificates_stay)
@@ -163,5 +177,15 @@ pub State is saved_state.Stored {
     kept_flags_stay =
       tx.keeps_rule("a flag only changes once, when a manager reviews it", flags_stay)
     proved require kept_flags_stay
+
+    failure_raises_flags = flags.all_changes(before.flags, ((_, check), old_row, new_row) => {
+      (none, some(flag)) = (old_row, new_row) else return true
+      not before.checks.has(check)
+        and checks.read(check, it => it.outcome is :failed and it.standard == flag.standard) == true
+    })
+
+    kept_failure_raises_flags =
+      tx.keeps_rule("a flag is only raised as its standard fails a check", failure_raises_flags)
+    proved require kept_failure_raises_flags
   }
 }

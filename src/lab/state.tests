@@ -1,7 +1,7 @@
 // These break each rule in `State.rules` on purpose. The routes never do, so nothing else would
 // notice if a rule were weakened.
 import time
-import ./records { OwnStandard, Reference, Review }
+import ./records { Outcome, OwnStandard, Reference, Review }
 
 const now = Moment.epoch()
 
@@ -26,6 +26,10 @@ fn certificate_citing(cited: [Str], issued_by: Str = "me") -> Certificate {
   }
 }
 
+const block = Standard { name: "block" }
+const failed_block = Standard { ..block, is_in_service: false }
+const passed_block = Standard { ..block, last_good_check: "k2" }
+
 const failure = Check {
   standard: "s",
   outcome: :failed,
@@ -45,7 +49,8 @@ const cleared = Flag {
 // Whether the rules let this role make this edit, in a lab that has a row or two of each kind.
 fn is_allowed(role: Role, make_edit: fn(edit State)) -> Bool {
   var before = State {}
-  before.standards.put("s", Standard { name: "block" })
+  before.standards.put("s", block)
+  before.standards.put("t", block)
   before.certificates.put("c2", certificate_citing([]))
   before.checks.put("k", failure)
   before.flags.put(("c2", "open"), open)
@@ -57,13 +62,23 @@ fn is_allowed(role: Role, make_edit: fn(edit State)) -> Bool {
   tx.broken_rule is none
 }
 
+// Adds the check "k2" of the standard "s", and leaves that standard as given.
+fn add_check(edit state: State, outcome: Outcome, standard: Standard) {
+  state.checks.put("k2", Check { ..failure, outcome })
+  state.standards.put("s", standard)
+}
+
 test "only a manager adds a person, a check or a flag, or reviews a flag" {
   role = each(Role.all)
   person = Person { name: "Tom", role: :technician, token_hash: none }
   expect is_allowed(role, state => state.people.put("p", person)) == (role is :manager)
-  expect is_allowed(role, state => state.checks.put("k2", failure)) == (role is :manager)
-  expect is_allowed(role, state => state.flags.put(("c2", "k2"), open)) == (role is :manager)
+  expect is_allowed(role, state => add_check(edit state, :passed, passed_block))
+    == (role is :manager)
   expect is_allowed(role, state => state.flags.put(("c2", "open"), cleared)) == (role is :manager)
+  expect (role is :manager) == is_allowed(role, state => {
+    add_check(edit state, :failed, failed_block)
+    state.flags.put(("c2", "k2"), open)
+  })
 }
 
 test "a manager begins a chain and a technician adds to it, each in their own name" {
@@ -77,15 +92,38 @@ test "a manager begins a chain and a technician adds to it, each in their own na
   )
 }
 
-test "only a check passes or fails a standard" {
-  checked = each(
-    Standard { name: "block", last_good_check: "k" },
-    Standard { name: "block", is_in_service: false },
-  )
-  expect not is_allowed(:manager, state => state.standards.put("s", checked))
-  expect is_allowed(:manager, state => {
-    state.standards.put("s", checked)
-    state.checks.put("k2", failure)
+test "only its own check passes or fails a standard, whether it's old or new" {
+  (id, checked) = (each("t", "new"), each(passed_block, failed_block))
+  expect not is_allowed(:manager, state => state.standards.put(id, checked))
+  expect not is_allowed(:manager, state => {
+    add_check(edit state, :passed, passed_block)
+    state.standards.put(id, checked)
+  })
+}
+
+test "a standard stands as its new check says" {
+  (outcome, is_in_service) = (each(Outcome.all), each(true, false))
+  last_good_check: Text? = each(none, "k", "k2")
+  standard = Standard { ..block, is_in_service, last_good_check }
+  expect is_allowed(:manager, state => add_check(edit state, outcome, standard))
+    == (standard == if outcome is :passed { passed_block } else { failed_block })
+}
+
+test "a check is of a standard that exists" {
+  stray = Check { ..failure, standard: "unknown" }
+  expect not is_allowed(:manager, state => state.checks.put("k2", stray))
+}
+
+test "a flag is only raised as its standard fails a check" {
+  expect not is_allowed(:manager, state => state.flags.put(("c2", each("k", "unknown")), open))
+  expect not is_allowed(:manager, state => {
+    add_check(edit state, :passed, passed_block)
+    state.flags.put(("c2", "k2"), open)
+  })
+
+  expect not is_allowed(:manager, state => {
+    add_check(edit state, :failed, failed_block)
+    state.flags.put(("c2", "k2"), Flag { ..open, standard: "t" })
   })
 }
 
@@ -106,5 +144,8 @@ test "nobody rewrites or removes what's on record" {
   expect not is_allowed(role, state => state.standards.remove("s"))
   expect not is_allowed(role, state => state.flags.remove(("c2", "open")))
   expect not is_allowed(role, state => state.flags.put(("c2", "cleared"), open))
-  expect not is_allowed(role, state => state.flags.put(("c2", "k2"), cleared))
+  expect not is_allowed(role, state => {
+    add_check(edit state, :failed, failed_block)
+    state.flags.put(("c2", "k2"), cleared)
+  })
 }
