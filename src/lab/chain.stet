@@ -15,12 +15,14 @@ internal spec fn is_path(state: State, references: [Reference], path: [Text]) ->
   }
 }
 
-// Whether the certificate is in date, isn't itself for `subject`, and has only cleared flags.
+// Whether the certificate is in date, isn't itself for `subject`, has only cleared flags, and
+// hasn't been corrected.
 internal spec fn is_sound(state: State, id: Text, subject: Subject, today: Date) -> Bool {
   state.certificates.row(id) is some(link)
     and today <= link.valid_until
     and link.subject != subject
     and flagging.has_only_cleared_flags(state, id)
+    and state.is_corrected_by(id, none)
 }
 
 // Whether every certificate that the references lead to is sound, however far up it is.
@@ -75,7 +77,7 @@ fn cited_by(state: State, id: Str) -> List<Text> {
 
 // Why a certificate for `subject` can't rest on the certificate `id`.
 fn fault(state: State, id: Str, subject: Subject, today: Date) -> Reason? {
-  claim if result is none { is_sound(state, id, subject, today) }
+  claim (result is none) == is_sound(state, id, subject, today)
 
   link = state.cited(id)
   if link.subject == subject { return :circular_chain }

@@ -45,18 +45,42 @@ spec fn is_current(state: State, reference: Reference, unit: Text) -> Bool {
     and state.certificates.row(reference.certificate) is some(cited)
     and cited.uncertainty == reference.uncertainty
     and cited.unit == unit
+    and standard.name == reference.name
+}
+
+spec fn is_as_drafted(certificate: Certificate, draft: Draft) -> Bool {
+  // A new field won't compile until it's listed here. `issue` has a claim of its own on
+  // `standards`.
+  Draft { subject, measurement, unit, contributions, standards: _, valid_until, corrects } = draft
+  certificate == Certificate {
+    ..certificate,
+    subject,
+    measurement,
+    unit,
+    contributions,
+    valid_until,
+    corrects,
+    outside: none,
+  }
+}
+
+// Whether this certificate is the only one that was saved.
+spec fn has_added(state: State, before: State, id: Text, certificate: Certificate) -> Bool {
+  before.certificates.row(id) is none
+    and state.certificates.row(id) == certificate
+    and state.certificates.differs_only_at(before.certificates, id)
 }
 
 // Returns the new certificate and its id.
 pub fn issue(edit state: State, edit tx: Tx, draft: Draft) -> (Text, Certificate) {
-  claim if succeeds { state.certificates.row(result.0) == result.1 }
+  claim if succeeds { has_added(state, old state, result.0, result.1) }
   claim if succeeds {
     chain.is_sound_chain(old state, result.1.references, result.1.subject, time.date(old tx.now))
   }
 
   // It takes in all that the technician supplied, and each standard that they named.
   claim if succeeds {
-    result.1.contributions == draft.contributions and states_its_doubt(result.1)
+    is_as_drafted(result.1, draft) and states_its_doubt(result.1)
   }
 
   claim if succeeds {
@@ -65,6 +89,10 @@ pub fn issue(edit state: State, edit tx: Tx, draft: Draft) -> (Text, Certificate
         reference.standard == draft.standards[at]
           and is_current(old state, reference, result.1.unit)
       }
+  }
+
+  claim if succeeds {
+    result.1.issued_at == old tx.now and result.1.issued_by == old tx.user_id
   }
 
   access.permit(tx.role, :issue)
@@ -117,6 +145,23 @@ pub data OutsideDraft {
   corrects: Text?,
 }
 
+// Whether it's for this standard, cites nothing, and says all that the other lab's did.
+spec fn is_as_copied(certificate: Certificate, standard: Str, draft: OutsideDraft) -> Bool {
+  OutsideDraft { outside, measurement, unit, uncertainty: stated, valid_until, corrects } = draft
+  certificate.subject is :standard(own)
+    and own.standard == standard
+    and certificate.references.is_empty()
+    and certificate == Certificate {
+      ..certificate,
+      outside,
+      measurement,
+      unit,
+      uncertainty: stated,
+      valid_until,
+      corrects,
+    }
+}
+
 // Returns the new certificate and its id. This starts a new chain, whatever was wrong with the
 // standard's old one, so a technician may not do it.
 pub fn record_outside(
@@ -125,6 +170,13 @@ pub fn record_outside(
   standard: Str,
   draft: OutsideDraft,
 ) -> (Text, Certificate) {
+  claim if succeeds { has_added(state, old state, result.0, result.1) }
+  claim if succeeds { is_as_copied(result.1, standard, draft) }
+  claim if succeeds { states_its_doubt(result.1) }
+  claim if succeeds {
+    result.1.issued_at == old tx.now and result.1.issued_by == old tx.user_id
+  }
+
   access.permit(tx.role, :record_outside)
   if not state.standards.has(standard) { fail error.not_found() }
 
