@@ -236,6 +236,7 @@ fn check_subject(state: State, subject: Subject) {
 fn check_correction(state: State, correction: Certificate, id: Str) {
   original = state.certificates.get(id) else fail Refusal { reason: :unknown_original, about: id }
   if original.subject.id() != correction.subject.id()
+      or (original.subject is :standard(_)) != (correction.subject is :standard(_))
       or (original.outside is none) != (correction.outside is none) {
     fail Refusal { reason: :wrong_original, about: id }
   }

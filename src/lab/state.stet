@@ -4,7 +4,8 @@ import error
 import system
 import server/saved_state { Tx }
 import server/store
-import ./records { Certificate, Check, Flag, Person, Role, Standard }
+import ./promises
+import ./records { Certificate, Check, Flag, OwnStandard, Person, Role, Standard }
 
 pub data PersonIndexes { token_hash: store.Index<Text> }
 
@@ -158,6 +159,54 @@ pub State is saved_state.Stored {
 
     tx.guard_rule("a certificate only cites earlier ones", cites_earlier)
 
+    corrects_its_like = certificates.all_changes(before.certificates, (_, _, row) => {
+      correction = row else return true
+      original = before.certificates.get(correction.corrects else return true) else return false
+      (original.outside is none) == (correction.outside is none)
+        and match (original.subject, correction.subject) {
+          (:standard(was), :standard(own)) => was.standard == own.standard
+          (:instrument(was), :instrument(instrument)) => was.customer == instrument.customer
+          else => false
+        }
+    })
+
+    kept_corrects_its_like = tx.keeps_rule(
+      "a correction is of the same kind as its original, and for the same standard or customer",
+      corrects_its_like,
+    )
+    proved require kept_corrects_its_like
+
+    // Together, the next two keep each standard on its latest calibration, as it has been
+    // corrected.
+    current_is_newly_issued = standards.all_changes(before.standards, (id, old_row, new_row) => {
+      standard = new_row else return true
+      if standard.certificate == old_row?.certificate { return true }
+      current = standard.certificate else return false
+      not before.certificates.has(current)
+        and certificates.get(current)?.subject == :standard(OwnStandard { standard: id })
+    })
+
+    kept_current_is_newly_issued = tx.keeps_rule(
+      "a standard's certificate is only replaced by a new one of its own",
+      current_is_newly_issued,
+    )
+    proved require kept_current_is_newly_issued
+
+    latest_is_current = certificates.all_changes(before.certificates, (id, _, row) => {
+      certificate = row else return true
+      :standard(own) = certificate.subject else return true
+      was = before.standards.get(own.standard)?.certificate
+      is_latest = certificate.corrects is none or certificate.corrects == was
+      standards.get(own.standard) is some(standard)
+        and standard.certificate == if is_latest { some(id) } else { was }
+    })
+
+    kept_latest_is_current = tx.keeps_rule(
+      "a standard takes up a new calibration, or a correction of its current one",
+      latest_is_current,
+    )
+    proved require kept_latest_is_current
+
     checks_stay = checks.all_old_rows(before.checks, _ => false)
     kept_checks_stay = tx.keeps_rule("a recorded check never changes", checks_stay)
     proved require kept_checks_stay
@@ -187,5 +236,10 @@ pub State is saved_state.Stored {
     kept_failure_raises_flags =
       tx.keeps_rule("a flag is only raised as its standard fails a check", failure_raises_flags)
     proved require kept_failure_raises_flags
+
+    // The rest is proved of every route, and is never run.
+    if not tx.skips_proof {
+      proved require if promises.is_consistent(before) { promises.is_consistent(after) }
+    }
   }
 }

@@ -1,13 +1,14 @@
 // These break each rule in `State.rules` on purpose. The routes never do, so nothing else would
 // notice if a rule were weakened.
 import time
-import ./records { Outcome, OwnStandard, Reference, Review }
+import ../scenes { of_customer, of_standard }
+import ./records { Outcome, Outside, Reference, Review, Subject }
 
 const now = Moment.epoch()
 
 fn certificate_citing(cited: [Str], issued_by: Str = "me") -> Certificate {
   Certificate {
-    subject: :standard(OwnStandard { standard: "s" }),
+    subject: of_customer("ann"),
     measurement: "1 mm",
     unit: "mm",
     contributions: [],
@@ -24,6 +25,11 @@ fn certificate_citing(cited: [Str], issued_by: Str = "me") -> Certificate {
     issued_at: now,
     issued_by,
   }
+}
+
+fn outside_certificate(subject: Subject, corrects: Text? = none) -> Certificate {
+  outside = Outside { lab: "National Lab", number: "N-1" }
+  Certificate { ..certificate_citing([]), subject, outside, corrects }
 }
 
 const block = Standard { name: "block" }
@@ -52,6 +58,11 @@ fn is_allowed(role: Role, make_edit: fn(edit State)) -> Bool {
   before.standards.put("s", block)
   before.standards.put("t", block)
   before.certificates.put("c2", certificate_citing([]))
+  before.standards.put("u", Standard { ..block, certificate: "u2" })
+  for id in ["u1", "u2"] {
+    before.certificates.put(id, outside_certificate(of_standard("u")))
+  }
+
   before.checks.put("k", failure)
   before.flags.put(("c2", "open"), open)
   before.flags.put(("c2", "cleared"), cleared)
@@ -132,6 +143,47 @@ test "a certificate only cites earlier ones" {
   expect not is_allowed(:technician, state => state.certificates.put(id, certificate_citing([
     cited,
   ])))
+}
+
+test "a correction is of the same kind as its original, and for the same standard or customer" {
+  (subject, original) =
+    (each(of_customer("ann"), of_customer("bo"), of_customer("u")), each("c2", "u1", "unknown"))
+  correction = Certificate { ..certificate_citing([]), subject, corrects: original }
+  expect is_allowed(:manager, state => state.certificates.put("v", correction))
+    == (subject == of_customer("ann") and original == "c2")
+}
+
+test "only an outside certificate for the same standard corrects one" {
+  (subject, is_outside) =
+    (each(of_standard("u"), of_standard("s"), of_customer("u")), each(true, false))
+  var correction = outside_certificate(subject, corrects: "u1")
+  if not is_outside { correction.outside = none }
+  expect is_allowed(:manager, state => state.certificates.put("v", correction))
+    == (subject == of_standard("u") and is_outside)
+}
+
+test "a standard is on its latest calibration, as it has been corrected" {
+  corrects: Text? = each(none, "u1", "u2")
+  current: Text? = each(none, "u1", "u2", "u3")
+  expect (current == if corrects == "u1" { "u2" } else { "u3" }) == is_allowed(:manager, state => {
+    state.certificates.put("u3", outside_certificate(of_standard("u"), corrects))
+    state.standards.put("u", Standard { ..block, certificate: current })
+  })
+}
+
+test "a standard never goes back to an older certificate, or takes another's" {
+  certificate: Text? = each(none, "u1", "c2", "unknown")
+  expect not is_allowed(:manager, state => state.standards.put("u", Standard {
+    ..block,
+    certificate,
+  }))
+
+  expect not is_allowed(:manager, state => {
+    state.certificates.put("u3", outside_certificate(of_standard("u")))
+    for id in ["u", "s"] {
+      state.standards.put(id, Standard { ..block, certificate: "u3" })
+    }
+  })
 }
 
 test "nobody rewrites or removes what's on record" {
