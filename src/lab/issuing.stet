@@ -29,7 +29,7 @@ pub data Draft is Json {
   corrects: Text?,
 }
 
-spec fn states_its_doubt(certificate: Certificate) -> Bool {
+internal spec fn states_its_doubt(certificate: Certificate) -> Bool {
   uncertainty.is_combination(
     certificate.uncertainty,
     certificate.contributions.map(it => it.uncertainty)
@@ -38,7 +38,7 @@ spec fn states_its_doubt(certificate: Certificate) -> Bool {
 }
 
 // Whether the reference is to a standard in service, and has the figure on its certificate.
-spec fn is_current(state: State, reference: Reference, unit: Text) -> Bool {
+internal spec fn is_current(state: State, reference: Reference, unit: Text) -> Bool {
   state.standards.row(reference.standard) is some(standard)
     and standard.is_in_service
     and standard.certificate == reference.certificate

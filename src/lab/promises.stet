@@ -1,10 +1,68 @@
 // What `State.rules` has proved of every route, beyond the rules that it also checks as the server
 // runs. None of this is built into the program.
+import time { Date }
+import ./chain
+import ./flagging
+import ./issuing
 import ./state { State }
+
+// Each new certificate states its doubt, takes its standards' current figures and has a sound
+// chain.
+internal spec fn issues_soundly(before: State, after: State, today: Date) -> Bool {
+  every id: Text {
+    if before.certificates.row(id) is none and after.certificates.row(id) is some(certificate) {
+      issuing.states_its_doubt(certificate)
+        and certificate.references.all(it => issuing.is_current(before, it, certificate.unit))
+        and chain.is_sound_chain(before, certificate.references, certificate.subject, today)
+    }
+  }
+}
+
+// Each new failure has flagged the work since its standard's last good check, and no other.
+internal spec fn flags_exactly(before: State, after: State) -> Bool {
+  every id: Text {
+    if before.checks.row(id) is none
+        and after.checks.row(id) is some(check)
+        and check.outcome is :failed {
+      since = before.standards.row(check.standard)?.last_good_check else check.standard
+      flagging.has_flagged_exactly(after, id, check.standard, since)
+    }
+  }
+}
+
+// Whether each of these certificates cites the next, which is an earlier one.
+spec fn leads_up(state: State, path: [Text]) -> Bool {
+  every at in 1..path.size {
+    path[at] < path[at - 1]
+      and state.certificates.row(path[at - 1]) is some(link)
+      and link.references.any(it => it.certificate == path[at])
+  }
+}
+
+// No work escapes its flag, however many certificates lie between it and the standard's use.
+pub proof fn flags_reach_any_depth(
+  state: State,
+  check: Str,
+  standard: Str,
+  since: Str,
+  path: [Text],
+) {
+  require flagging.has_flagged_exactly(state, check, standard, since)
+  require path.size > 0, leads_up(state, path), path[path.size - 1] > since
+  require state.certificates.row(path[path.size - 1]) is some(top)
+    and top.references.any(it => it.standard == standard)
+  claim flagging.has_flag(state, path[0], check)
+
+  if path.size > 1 {
+    flags_reach_any_depth(state, check, standard, since, path[1..])
+  }
+}
 
 // What's true of the stored rows after any history.
 internal spec fn is_consistent(state: State) -> Bool {
-  has_sound_current_certificates(state) and has_every_original(state)
+  has_sound_current_certificates(state)
+    and has_every_original(state)
+    and has_every_flags_check(state)
 }
 
 pub proof fn a_new_lab_is_consistent() { claim is_consistent(State {}) }
@@ -25,5 +83,12 @@ spec fn has_every_original(state: State) -> Bool {
     if state.certificates.row(id)?.corrects is some(original) {
       state.certificates.row(original) is not none
     }
+  }
+}
+
+// This is why a new check starts with no flags.
+spec fn has_every_flags_check(state: State) -> Bool {
+  every key: (Text, Text) {
+    if state.flags.row(key) is not none { state.checks.row(key.1) is not none }
   }
 }

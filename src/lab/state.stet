@@ -2,6 +2,7 @@
 // folder, so a route only reaches them through functions that ask who is calling.
 import error
 import system
+import time
 import server/saved_state { Tx }
 import server/store
 import ./promises
@@ -240,6 +241,8 @@ pub State is saved_state.Stored {
     // The rest is proved of every route, and is never run.
     if not tx.skips_proof {
       proved require if promises.is_consistent(before) { promises.is_consistent(after) }
+      proved require promises.issues_soundly(before, after, time.date(tx.now))
+      proved require if promises.is_consistent(before) { promises.flags_exactly(before, after) }
     }
   }
 }
