@@ -1,5 +1,7 @@
 // A certificate's chain is the certificates that it cites, those that they cite, and so on up to
 // other labs' certificates. New work is only issued on a chain in which every link is sound.
+part proofs/chain
+
 import graph
 import time { Date }
 import ./flagging
@@ -10,7 +12,7 @@ import ./state { State }
 // Whether the first of these certificates is among the references, and each one cites the next.
 internal spec fn is_path(state: State, references: [Reference], path: [Text]) -> Bool {
   path.size > 0 and references.any(it => it.certificate == path[0]) and every at in 1..path.size {
-    state.certificates.row(path[at - 1]) is some(link)
+    state.certificates.contents().get(path[at - 1]) is some(link)
       and link.references.any(it => it.certificate == path[at])
   }
 }
@@ -39,35 +41,20 @@ internal spec fn is_sound_chain(
 
 // Fails with the nearest fault in the chain that a certificate with these references would have.
 internal fn check(state: State, references: [Reference], subject: Subject, today: Date) {
-  claim if succeeds { is_sound_chain(state, references, subject, today) }
+  claim succeeds == is_sound_chain(state, references, subject, today)
 
   links = graph.reachable(references.map(it => it.certificate), id => cited_by(state, id))
   for id in links {
-    if fault(state, id, subject, today) is some(reason) { fail Refusal { reason, about: id } }
+    if fault(state, id, subject, today) is some(reason) {
+      proof search_finds_paths(links.keys(), state, references, links.keys().find(id) else 0)
+      fail Refusal { reason, about: id }
+    }
   }
 
   prove every path: [Text] {
     if is_path(state, references, path) { links.has(path[path.size - 1]) }
   } by {
     path_stays_in(links, state, references, path)
-  }
-}
-
-// Whether the set has each reference, and all that its own members cite.
-spec fn is_closed(links: Set<Text>, state: State, references: [Reference]) -> Bool {
-  references.all(it => links.has(it.certificate)) and every id in links {
-    if state.certificates.row(id) is some(link) {
-      link.references.all(it => links.has(it.certificate))
-    }
-  }
-}
-
-proof fn path_stays_in(links: Set<Text>, state: State, references: [Reference], path: [Text]) {
-  require is_closed(links, state, references), is_path(state, references, path)
-  claim links.has(path[path.size - 1])
-
-  if path.size > 1 {
-    path_stays_in(links, state, references, path[..path.size - 1])
   }
 }
 

@@ -6,7 +6,7 @@ import server/saved_state { Tx }
 import ./access
 import ./chain
 import ./records {
-  Certificate, Contribution, Measurement, Outside, OwnStandard, Reference, Subject, Unit,
+  Certificate, Contribution, Measurement, Outside, OwnStandard, Reference, Role, Subject, Unit,
 }
 import ./refusals { Refusal }
 import ./state { State }
@@ -49,8 +49,7 @@ internal spec fn is_current(state: State, reference: Reference, unit: Text) -> B
 }
 
 spec fn is_as_drafted(certificate: Certificate, draft: Draft) -> Bool {
-  // A new field won't compile until it's listed here. `issue` has a claim of its own on
-  // `standards`.
+  // A new field won't compile until it's listed here. `are_as_named` covers `standards`.
   Draft { subject, measurement, unit, contributions, standards: _, valid_until, corrects } = draft
   certificate == Certificate {
     ..certificate,
@@ -64,6 +63,46 @@ spec fn is_as_drafted(certificate: Certificate, draft: Draft) -> Bool {
   }
 }
 
+// Whether these are the standards that the draft names, as they stand now.
+spec fn are_as_named(state: State, references: [Reference], draft: Draft) -> Bool {
+  references.size == draft.standards.size and every at, reference in references {
+    reference.standard == draft.standards[at] and is_current(state, reference, draft.unit)
+  }
+}
+
+// Whether the subject is on the register, and the certificate is in date or is a fit correction.
+spec fn may_save(
+  state: State,
+  subject: Subject,
+  is_outside: Bool,
+  corrects: Text?,
+  valid_until: Date,
+  today: Date,
+) -> Bool {
+  is_known = match subject {
+    :standard(own) => state.standards.row(own.standard) is not none
+    :instrument(instrument) => state.people.row(instrument.customer)?.role == :customer
+  }
+
+  is_known and match corrects {
+    none => today <= valid_until
+    some(id) => state.certificates.row(id) is some(original)
+      and original.subject.id() == subject.id()
+      and (original.subject is :standard(_)) == (subject is :standard(_))
+      and (original.outside is not none) == is_outside
+      and state.is_corrected_by(id, none)
+  }
+}
+
+spec fn is_sound_work(state: State, draft: Draft, references: [Reference], today: Date) -> Bool {
+  are_as_named(state, references, draft)
+    and chain.is_sound_chain(state, references, draft.subject, today)
+    and uncertainty.fits(
+      draft.contributions.map(it => it.uncertainty) + references.map(it => it.uncertainty)
+    )
+    and may_save(state, draft.subject, false, draft.corrects, draft.valid_until, today)
+}
+
 // Whether this certificate is the only one that was saved.
 spec fn has_added(state: State, before: State, id: Text, certificate: Certificate) -> Bool {
   before.certificates.row(id) is none
@@ -75,24 +114,24 @@ spec fn has_added(state: State, before: State, id: Text, certificate: Certificat
 pub fn issue(edit state: State, edit tx: Tx, draft: Draft) -> (Text, Certificate) {
   claim if succeeds { has_added(state, old state, result.0, result.1) }
   claim if succeeds {
-    chain.is_sound_chain(old state, result.1.references, result.1.subject, time.date(old tx.now))
+    result.1.issued_at == old tx.now and result.1.issued_by == old tx.user_id
   }
 
-  // It takes in all that the technician supplied, and each standard that they named.
+  // It takes in all that the technician supplied.
   claim if succeeds {
     is_as_drafted(result.1, draft) and states_its_doubt(result.1)
   }
 
+  // It accepts just the work that's sound.
   claim if succeeds {
-    result.1.references.size == draft.standards.size
-      and every at, reference in result.1.references {
-        reference.standard == draft.standards[at]
-          and is_current(old state, reference, result.1.unit)
-      }
+    is_sound_work(old state, draft, result.1.references, time.date(old tx.now))
   }
 
-  claim if succeeds {
-    result.1.issued_at == old tx.now and result.1.issued_by == old tx.user_id
+  claim every references: [Reference] {
+    if old tx.role == Role.technician.level
+        and is_sound_work(old state, draft, references, time.date(old tx.now)) {
+      succeeds
+    }
   }
 
   access.permit(tx.role, :issue)
@@ -119,6 +158,9 @@ pub fn issue(edit state: State, edit tx: Tx, draft: Draft) -> (Text, Certificate
 
 fn reference_to(state: State, id: Str, unit: Unit) -> Reference {
   claim if succeeds { result.standard == id and is_current(state, result, unit) }
+  claim every other: Reference {
+    if other.standard == id and is_current(state, other, unit) { succeeds and result == other }
+  }
 
   standard = state.standards.get(id) else fail Refusal { reason: :unknown_standard, about: id }
   if not standard.is_in_service { fail Refusal { reason: :failed_standard, about: id } }
@@ -176,6 +218,17 @@ pub fn record_outside(
   claim if succeeds {
     result.1.issued_at == old tx.now and result.1.issued_by == old tx.user_id
   }
+
+  claim succeeds
+    == (old tx.role == Role.manager.level
+      and may_save(
+        old state,
+        :standard(OwnStandard { standard }),
+        true,
+        draft.corrects,
+        draft.valid_until,
+        time.date(old tx.now),
+      ))
 
   access.permit(tx.role, :record_outside)
   if not state.standards.has(standard) { fail error.not_found() }

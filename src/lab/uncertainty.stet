@@ -16,11 +16,14 @@ pub spec fn is_combination(total: Uncertainty, parts: [Uncertainty]) -> Bool {
     and (total.units == 0 or (total.units - 1) * (total.units - 1) < sum_of_squares(parts))
 }
 
+// Whether their combination is small enough for an Uncertainty.
+pub spec fn fits(parts: [Uncertainty]) -> Bool { sum_of_squares(parts) <= max_units * max_units }
+
 // Rounds up, so that a certificate never claims less doubt than there is. Returns none if the
 // answer is too large for an Uncertainty.
 pub fn combine(parts: [Uncertainty]) -> Uncertainty? {
   claim never panics
-  claim (result is none) == (sum_of_squares(parts) > max_units * max_units)
+  claim (result is not none) == fits(parts)
   claim if result is some(total) { is_combination(total, parts) }
 
   // A measurement is never more certain than anything that went into it.
