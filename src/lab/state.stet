@@ -106,8 +106,24 @@ pub State is saved_state.Stored {
     kept_manager_admits = tx.keeps_rule("only a manager decides who may sign in", manager_admits)
     proved require kept_manager_admits
 
-    standards_stay = standards.all_changes(before.standards, (_, _, row) => row is not none)
-    kept_standards_stay = tx.keeps_rule("a standard is never removed", standards_stay)
+    // A customer who became a technician would read everyone's certificates.
+    people_stay = people.all_changes(before.people, (_, old_row, new_row) => {
+      was = old_row else return true
+      new_row is some(person) and person.name == was.name and person.role == was.role
+    })
+
+    kept_people_stay =
+      tx.keeps_rule("a person is never removed, renamed or given another role", people_stay)
+    proved require kept_people_stay
+
+    standards_stay = standards.all_changes(before.standards, (_, old_row, new_row) => {
+      if old_row is some(was) { new_row?.name == was.name } else { is_manager }
+    })
+
+    kept_standards_stay = tx.keeps_rule(
+      "only a manager adds a standard, and it's never removed or renamed",
+      standards_stay,
+    )
     proved require kept_standards_stay
 
     // Flagging starts from a standard's last good check, so moving that would hide its work.

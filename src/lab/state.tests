@@ -32,6 +32,8 @@ fn outside_certificate(subject: Subject, corrects: Text? = none) -> Certificate 
   Certificate { ..certificate_citing([]), subject, outside, corrects }
 }
 
+const ann = Person { name: "Ann", role: :customer, token_hash: "hash" }
+
 const block = Standard { name: "block" }
 const failed_block = Standard { ..block, is_in_service: false }
 const passed_block = Standard { ..block, last_good_check: "k2" }
@@ -55,6 +57,7 @@ const cleared = Flag {
 // Whether the rules let this role make this edit, in a lab that has a row or two of each kind.
 fn is_allowed(role: Role, make_edit: fn(edit State)) -> Bool {
   var before = State {}
+  before.people.put("ann", ann)
   before.standards.put("s", block)
   before.standards.put("t", block)
   before.certificates.put("c2", certificate_citing([]))
@@ -79,10 +82,11 @@ fn add_check(edit state: State, outcome: Outcome, standard: Standard) {
   state.standards.put("s", standard)
 }
 
-test "only a manager adds a person, a check or a flag, or reviews a flag" {
+test "only a manager adds a person, a standard, a check or a flag, or reviews a flag" {
   role = each(Role.all)
   person = Person { name: "Tom", role: :technician, token_hash: none }
   expect is_allowed(role, state => state.people.put("p", person)) == (role is :manager)
+  expect is_allowed(role, state => state.standards.put("new", block)) == (role is :manager)
   expect is_allowed(role, state => add_check(edit state, :passed, passed_block))
     == (role is :manager)
   expect is_allowed(role, state => state.flags.put(("c2", "open"), cleared)) == (role is :manager)
@@ -90,6 +94,15 @@ test "only a manager adds a person, a check or a flag, or reviews a flag" {
     add_check(edit state, :failed, failed_block)
     state.flags.put(("c2", "k2"), open)
   })
+}
+
+test "only a person's token ever changes, and only a manager changes it" {
+  role = each(Role.all)
+  signed_out = Person { ..ann, token_hash: none }
+  expect is_allowed(role, state => state.people.put("ann", signed_out)) == (role is :manager)
+  expect not is_allowed(role, state => state.people.put("ann", Person { ..ann, name: "Bo" }))
+  expect not is_allowed(role, state => state.people.put("ann", Person { ..ann, role: :technician }))
+  expect not is_allowed(role, state => state.people.remove("ann"))
 }
 
 test "a manager begins a chain and a technician adds to it, each in their own name" {
@@ -194,6 +207,7 @@ test "nobody rewrites or removes what's on record" {
   expect not is_allowed(role, state => state.checks.put("k", Check { ..failure, outcome: :passed }))
   expect not is_allowed(role, state => state.checks.remove("k"))
   expect not is_allowed(role, state => state.standards.remove("s"))
+  expect not is_allowed(role, state => state.standards.put("s", Standard { name: "weight" }))
   expect not is_allowed(role, state => state.flags.remove(("c2", "open")))
   expect not is_allowed(role, state => state.flags.put(("c2", "cleared"), open))
   expect not is_allowed(role, state => {
