@@ -29,12 +29,16 @@ pub fn add_standard(name: Str) -> Text {
   manager().post("/standards", json.object().put("name", name).finish()).text_at("id")
 }
 
-pub fn outside_body(uncertainty: Str = "3", valid_until: Str = "2030-01-01") -> Text {
+pub fn outside_body(
+  uncertainty: Str = "3",
+  valid_until: Str = "2030-01-01",
+  unit: Str = "um",
+) -> Text {
   json.object()
     .put("lab", "National Lab")
     .put("number", "N-1")
     .put("measurement", "10 mm + 2 um")
-    .put("unit", "um")
+    .put("unit", unit)
     .put("uncertainty", uncertainty)
     .put("valid_until", valid_until)
     .finish()

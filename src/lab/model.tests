@@ -3,29 +3,39 @@
 import json
 import random
 import time
-import server/scenarios { Reply, day, kill, move_clock, start }
+import server/scenarios { Reply, TestClient, day, kill, move_clock, start }
 import ../scenes {
-  Job, Lab, add_standard, correct_outside, manager, of_customer, of_standard, outside_body,
-  record_check, record_outside, review_flag, with_server,
+  Admitted, Job, add_standard, admit, correct_outside, manager, of_customer, of_standard,
+  outside_body, record_check, record_outside, review_flag, with_server,
 }
+import ./records { Contribution }
 
-const standard_count = 4
+const standard_count = 5
+const customer_count = 3
 
-// Certificates and standards are known by their positions, and `at` counts the steps so far.
+// Certificates, standards and customers are known by their positions.
+type Owner = standard(Int) | customer(Int)
+
+// `at` counts the steps so far.
 data Sheet {
   id: Text = "",
   at: Int,
-  standard: Int?,  // none for the customer's
+  owner: Owner,
   cites: List<Int>,
+  unit: Text,
   last_day: Int,
   corrects: Int?,
   uncertainty: F64,
 }
 
+// A true reason to refuse a certificate, with the id of what's at fault.
+data Objection { status: Int, code: Text, about: Text? }
+
 data Checked { standard: Int, at: Int, passed: Bool }
 data Doubt { sheet: Int, check: Text, decision: Text? = none }
 
 data Model {
+  standards: List<Text>,
   today: Int = 0,
   sheets: List<Sheet> = [],
   checks: List<Checked> = [],
@@ -36,7 +46,8 @@ fn Model.correction_of(self, sheet: Int) -> Int? { @sheets.find_where(it => it.c
 
 // The latest calibration of the standard, as it has been corrected.
 fn Model.current(self, standard: Int) -> Int? {
-  var sheet = try @sheets.find_last_where(it => it.standard == standard and it.corrects is none)
+  var sheet =
+    try @sheets.find_last_where(it => it.owner == :standard(standard) and it.corrects is none)
   while @correction_of(sheet) is some(correction) { sheet = correction }
   sheet
 }
@@ -45,91 +56,172 @@ fn Model.is_flagged(self, sheet: Int) -> Bool {
   @doubts.any(it => it.sheet == sheet and it.decision != "cleared")
 }
 
-fn Model.is_sound(self, sheet: Int, for_standard: Int?) -> Bool {
-  link = @sheets[sheet]
-  link.last_day >= @today
-    and not @is_flagged(sheet)
-    and @correction_of(sheet) is none
-    and link.standard != for_standard
-    and link.cites.all(it => @is_sound(it, for_standard))
+fn Model.is_in_service(self, standard: Int) -> Bool {
+  @checks.last_where(it => it.standard == standard)?.passed != false
 }
 
-fn Model.may_use(self, standard: Int, for_standard: Int?) -> Bool {
-  @checks.last_where(it => it.standard == standard)?.passed != false
-    and @current(standard) is some(sheet)
-    and @is_sound(sheet, for_standard)
+// Those to resting work for `owner` on this sheet, or on any that it leads to.
+fn Model.objections_to_chain(self, sheet: Int, owner: Owner) -> List<Objection> {
+  link = @sheets[sheet]
+  var codes = List<Text>()
+  if link.last_day < @today { codes.push("expired_chain") }
+  if @is_flagged(sheet) { codes.push("flagged_chain") }
+  if @correction_of(sheet) is not none { codes.push("corrected_chain") }
+  if link.owner == owner { codes.push("circular_chain") }
+
+  codes.map(code => Objection { status: 409, code, about: link.id })
+    + link.cites.flat_map(it => @objections_to_chain(it, owner))
+}
+
+fn Model.objections_to_using(self, standard: Int, wanted: Sheet) -> List<Objection> {
+  about = @standards[standard]
+  var found = List<Objection>()
+  if not @is_in_service(standard) {
+    found.push(Objection { status: 409, code: "failed_standard", about })
+  }
+
+  sheet = @current(standard)
+    else return found + [Objection { status: 409, code: "uncertified_standard", about }]
+  if @sheets[sheet].unit != wanted.unit {
+    found.push(Objection { status: 422, code: "unit_mismatch", about })
+  }
+
+  found + @objections_to_chain(sheet, wanted.owner)
+}
+
+// Every reason to refuse a certificate that names the standards `used`, or none if it's outside.
+fn Model.objections(self, wanted: Sheet, used: [Int]) -> List<Objection> {
+  var found = used.flat_map(it => @objections_to_using(it, wanted))
+  if wanted.corrects is some(sheet) {
+    original = @sheets[sheet]
+    if original.owner != wanted.owner or original.cites.is_empty() != used.is_empty() {
+      found.push(Objection { status: 422, code: "wrong_original", about: original.id })
+    }
+
+    if @correction_of(sheet) is not none {
+      found.push(Objection { status: 409, code: "already_corrected", about: original.id })
+    }
+  } else if wanted.last_day < @today {
+    found.push(Objection { status: 422, code: "already_expired", about: none })
+  }
+
+  found
 }
 
 fn Model.relied_on(self, sheet: Int, standard: Int, since: Int) -> Bool {
   @sheets[sheet].cites.any(cited => {
-    (@sheets[cited].standard == standard and @sheets[sheet].at > since)
+    (@sheets[cited].owner == :standard(standard) and @sheets[sheet].at > since)
       or @relied_on(cited, standard, since)
   })
 }
 
 // The two sides, and the dice.
-type Game { lab: Lab, standards: List<Text>, model: Model = Model {}, dice: random.Rng }
+type Game { tom: TestClient, customers: List<Admitted>, model: Model, dice: random.Rng }
 
 fn date_of(days: Int) -> Text {
   "{time.Date.of(2027, 3, 1)?.plus_days(days) else panic("a history is short")}"
 }
 
-// Now and then, one of the subject's certificates that hasn't been corrected yet.
-fn Game.pick_original(edit self, standard: Int?, is_outside: Bool) -> Int? {
-  sheet = try @model.sheets.find_last_where(
-    it => it.standard == standard and it.cites.is_empty() == is_outside
-  )
-  if @dice.below(5) == 0 and @model.correction_of(sheet) is none { sheet } else { none }
+// Now and then, a certificate to correct. It's usually one of the owner's, of the right kind.
+fn Game.pick_original(edit self, owner: Owner, is_outside: Bool) -> Int? {
+  if @dice.below(4) != 0 { return none }
+  is_careful = @dice.below(4) != 0
+  var choices = List<Int>()
+  for at, sheet in @model.sheets {
+    if not is_careful or (sheet.owner == owner and sheet.cites.is_empty() == is_outside) {
+      choices.push(at)
+    }
+  }
+
+  @dice.choice(choices)
 }
 
-fn Game.keep(edit self, reply: Reply, sheet: Sheet) {
+// Now and then it's yesterday.
+fn Game.pick_last_day(edit self) -> Int {
+  @model.today + if @dice.below(15) == 0 { -1 } else { @dice.below(6) }
+}
+
+fn Game.pick_unit(edit self, usual: Str) -> Text {
+  if @dice.below(10) != 0 { usual } else if usual == "um" { "mm" } else { "um" }
+}
+
+// Mostly one that's certified, in service and not the one being calibrated. If every choice were
+// blind, most work would be refused at its first link, and there would be little to flag.
+fn Game.pick_standard(edit self, owner: Owner) -> Int {
+  blind = @dice.below(standard_count)
+  if @dice.below(6) == 0 { return blind }
+  var likely = List<Int>()
+  for n in 0..standard_count {
+    if owner != :standard(n) and @model.is_in_service(n) and @model.current(n) is not none {
+      likely.push(n)
+    }
+  }
+
+  @dice.choice(likely) else blind
+}
+
+// The server has to issue it if there's no objection, and otherwise give one of those.
+fn Game.settle(edit self, reply: Reply, wanted: Sheet, used: [Int]) {
+  objections = @model.objections(wanted, used)
+  if not objections.is_empty() {
+    expect reply.status() != 201
+    about = json.parse(reply.body).at("about").opt_text()
+    expect objections.has(Objection { status: reply.status(), code: reply.text_at("error"), about })
+    return
+  }
+
   expect reply.status() == 201
   stated = reply.text_at("uncertainty").to_float() else panic("an uncertainty is a number")
-  expect -1e-12 <= stated - sheet.uncertainty <= 1.001e-9
-  @model.sheets.push(Sheet { ..sheet, id: reply.text_at("id"), uncertainty: stated })
+  expect -1e-12 <= stated - wanted.uncertainty <= 1.001e-9
+  @model.sheets.push(Sheet { ..wanted, id: reply.text_at("id"), uncertainty: stated })
 }
 
 fn Game.record_outside(edit self, at: Int, standard: Int) {
-  (last_day, uncertainty) = (@model.today + @dice.below(6), @dice.below(5))
-  corrects = @pick_original(standard, is_outside: true)
-  body = outside_body("{uncertainty}", date_of(last_day))
+  (last_day, unit, stated) = (@pick_last_day(), @pick_unit("um"), @dice.below(5))
+  owner = Owner.standard(standard)
+  corrects = @pick_original(owner, is_outside: true)
+  (id, body) = (@model.standards[standard], outside_body("{stated}", date_of(last_day), unit))
   reply = match corrects {
-    some(original) => correct_outside(@standards[standard], @model.sheets[original].id, body)
-    none => record_outside(@standards[standard], body)
+    some(original) => correct_outside(id, @model.sheets[original].id, body)
+    none => record_outside(id, body)
   }
 
-  @keep(reply, Sheet { at, standard, cites: [], last_day, corrects, uncertainty: F64(uncertainty) })
+  wanted = Sheet { at, owner, cites: [], unit, last_day, corrects, uncertainty: F64(stated) }
+  @settle(reply, wanted, [])
 }
 
-fn Game.issue(edit self, at: Int, standard: Int?) {
-  var used: List<Int> = [@dice.below(standard_count)]
-  if @dice.below(3) == 0 { used.push_unique(@dice.below(standard_count)) }
-  last_day = @model.today + @dice.below(6)
-  corrects = @pick_original(standard, is_outside: false)
+fn Game.issue(edit self, at: Int, owner: Owner) {
+  var used: List<Int> = [@pick_standard(owner)]
+  if @dice.below(3) == 0 { used.push_unique(@pick_standard(owner)) }
+  cites = used.filter_map(it => @model.current(it))
+  unit = @pick_unit(if cites.first() is some(cited) { @model.sheets[cited].unit } else { "um" })
+  (last_day, corrects) = (@pick_last_day(), @pick_original(owner, is_outside: false))
+  own = List.filled_by(@dice.below(3), n => Contribution {
+    source: "drift",
+    uncertainty: if n == 0 { 4 } else { 0.5 },
+  })
+
   job = Job {
-    subject: if standard is some(n) {
-      of_standard(@standards[n])
-    } else {
-      of_customer(@lab.ann.id)
+    subject: match owner {
+      :standard(n) => of_standard(@model.standards[n])
+      :customer(n) => of_customer(@customers[n].id)
     },
-    standards: used.map(it => @standards[it]),
+    standards: used.map(it => @model.standards[it]),
+    unit,
+    contributions: own,
     valid_until: date_of(last_day),
     corrects: corrects.map(it => @model.sheets[it].id),
   }
 
-  reply = job.send(@lab.tom)
-  if not used.all(it => @model.may_use(it, standard)) {
-    expect reply.status() == 409
-    return
-  }
-
-  cites = used.filter_map(it => @model.current(it))
-  uncertainty = (16.0 + cites.sum(it => @model.sheets[it].uncertainty.powi(2))).sqrt()
-  @keep(reply, Sheet { at, standard, cites, last_day, corrects, uncertainty })
+  parts = own.map(it => F64(it.uncertainty)) + cites.map(it => @model.sheets[it].uncertainty)
+  uncertainty = parts.sum(it => it * it).sqrt()
+  wanted = Sheet { at, owner, cites, unit, last_day, corrects, uncertainty }
+  @settle(job.send(@tom), wanted, used)
 }
 
 fn Game.check(edit self, at: Int, standard: Int, passed: Bool) {
-  check = record_check(@standards[standard], if passed { "passed" } else { "failed" }).text_at("id")
+  check =
+    record_check(@model.standards[standard], if passed { "passed" } else { "failed" }).text_at("id")
   since = @model.checks.last_where(it => it.standard == standard and it.passed)?.at else -1
   @model.checks.push(Checked { standard, at, passed })
   if passed { return }
@@ -165,14 +257,23 @@ test "the server agrees with a plain model of the lab" (seed: u64) with scenario
   set_time_limit(120s)
   with_server(() => {
     standards = List.filled_by(standard_count, _ => add_standard("reference"))
-    var game = Game { lab: Lab(), standards, dice: random.new(seed) }
-    for at in 0..80 {
+    var game = Game {
+      tom: admit("tom", "technician").client,
+      customers: List.filled_by(customer_count, n => admit("customer-{n}", "customer")),
+      model: Model { standards },
+      dice: random.new(seed),
+    }
+
+    // The last standard begins with no certificate.
+    for standard in 0..standard_count - 1 { game.record_outside(standard, standard) }
+
+    for at in standard_count..150 {
       standard = game.dice.below(standard_count)
       match game.dice.below(40) {
         0..=5 => game.record_outside(at, standard)
-        6..=18 => game.issue(at, standard)
-        19..=25 => game.issue(at, none)
-        26..=30 => game.check(at, standard, passed: true)
+        6..=17 => game.issue(at, :standard(standard))
+        18..=26 => game.issue(at, :customer(game.dice.below(customer_count)))
+        27..=30 => game.check(at, standard, passed: true)
         31..=33 => game.check(at, standard, passed: false)
         34..=36 => game.review("cleared")
         37 => game.review("upheld")
