@@ -1,6 +1,6 @@
 // Plays random histories on the server and on a slow, plain model of the lab, and compares them.
 // The model is written from SPEC.md and NOTES.md, and shares no logic with the server.
-import json
+import json { Json }
 import random
 import time
 import server/scenarios { Reply, TestClient, day, kill, move_clock, start }
@@ -31,8 +31,8 @@ data Sheet {
 // A true reason to refuse a certificate, with the id of what's at fault.
 data Objection { status: Int, code: Text, about: Text? }
 
-data Checked { standard: Int, at: Int, passed: Bool }
-data Doubt { sheet: Int, check: Text, decision: Text? = none }
+data Checked { id: Text, standard: Int, at: Int, passed: Bool }
+data Doubt { sheet: Int, check: Text, standard: Int, decision: Text? = none }
 
 data Model {
   standards: List<Text>,
@@ -113,6 +113,52 @@ fn Model.relied_on(self, sheet: Int, standard: Int, since: Int) -> Bool {
     (@sheets[cited].owner == :standard(standard) and @sheets[sheet].at > since)
       or @relied_on(cited, standard, since)
   })
+}
+
+// What a reader should be told of a certificate.
+data Shown is Json {
+  id: Text,
+  unit: Text,
+  valid_until: Text,
+  standards: List<ShownLink>,
+  corrects: Text?,
+  corrected_by: Text?,
+  is_flagged: Bool,
+  flags: List<ShownFlag>,
+}
+
+data ShownLink { certificate: Text }
+data ShownFlag { check: Text, standard: Text, review: ShownReview? }
+data ShownReview { decision: Text }
+
+fn Model.id_of(self, sheet: Int?) -> Text? { @sheets[try sheet].id }
+
+fn Model.shown(self, sheet: Int) -> Shown {
+  Sheet { id, unit, last_day, cites, corrects, .. } = @sheets[sheet]
+  Shown {
+    id,
+    unit,
+    valid_until: date_of(last_day),
+    standards: cites.map(it => ShownLink { certificate: @sheets[it].id }),
+    corrects: @id_of(corrects),
+    corrected_by: @id_of(@correction_of(sheet)),
+    is_flagged: @is_flagged(sheet),
+    flags: @doubts.filter(it => it.sheet == sheet).map(it => ShownFlag {
+      check: it.check,
+      standard: @standards[it.standard],
+      review: it.decision.map(decision => ShownReview { decision }),
+    }),
+  }
+}
+
+// One owner's certificates, or with none, everyone's.
+fn Model.list(self, owner: Owner?) -> List<Shown> {
+  var list = List<Shown>()
+  for at, sheet in @sheets {
+    if owner is none or owner == sheet.owner { list.push(@shown(at)) }
+  }
+
+  list
 }
 
 // The two sides, and the dice.
@@ -220,15 +266,17 @@ fn Game.issue(edit self, at: Int, owner: Owner) {
 }
 
 fn Game.check(edit self, at: Int, standard: Int, passed: Bool) {
-  check =
-    record_check(@model.standards[standard], if passed { "passed" } else { "failed" }).text_at("id")
+  reply = record_check(@model.standards[standard], if passed { "passed" } else { "failed" })
+  check = reply.text_at("id")
   since = @model.checks.last_where(it => it.standard == standard and it.passed)?.at else -1
-  @model.checks.push(Checked { standard, at, passed })
-  if passed { return }
-
+  @model.checks.push(Checked { id: check, standard, at, passed })
   for sheet in 0..@model.sheets.size {
-    if @model.relied_on(sheet, standard, since) { @model.doubts.push(Doubt { sheet, check }) }
+    if not passed and @model.relied_on(sheet, standard, since) {
+      @model.doubts.push(Doubt { sheet, check, standard })
+    }
   }
+
+  expect reply.int_at("certificates_flagged") == @model.doubts.count(it => it.check == check)
 }
 
 fn Game.review(edit self, decision: Str) {
@@ -239,18 +287,66 @@ fn Game.review(edit self, decision: Str) {
   if doubt.decision is none { doubt.decision = decision }
 }
 
-fn Game.compare(self) {
-  listed = manager().get("/certificates?limit=200").body
-  doc = json.parse(listed)
-  for sheet in 0..@model.sheets.size {
-    item = doc.at("items").item(sheet)
-    checks = @model.doubts.filter(it => it.sheet == sheet).map(it => it.check)
-    expect item.at("flags").items().map(it => it.at("check").text()) == checks
-    expect item.at("is_flagged").bool() == @model.is_flagged(sheet)
+// The pages are short, so that most lists take several. `path` ends with `?` or `&`.
+fn read_list<Item: Json + Owned>(reader: TestClient, path: Str) -> List<Item> {
+  var items = List<Item>(), from = ""
+  loop {
+    page = json.parse(reader.get("{path}limit=4&from={from}").body)
+    items.append(page.at("items").decode<List<Item>>())
+    from = page.at("next").opt_text() else return items
+  }
+}
+
+fn Game.compare_as_customer(self, customer: Int) {
+  (reader, own) = (@customers[customer].client, @model.list(:customer(customer)))
+  expect read_list<Shown>(reader, "/certificates?") == own
+  for id in @customers.map(it => it.id) + @model.standards {
+    expected = if id == @customers[customer].id { own } else { [] }
+    expect read_list<Shown>(reader, "/certificates?subject={id}&") == expected
   }
 
-  open = manager().get("/open-flags?limit=200").int_at("items.size")
-  expect open == @model.doubts.count(it => it.decision is none)
+  unknown = reader.get("/certificates/unknown")
+  expect unknown.status() == 404
+  for at, sheet in @model.sheets {
+    reply = reader.get("/certificates/{sheet.id}")
+    if sheet.owner == :customer(customer) {
+      expect json.decode<Shown>(reply.body) == @model.shown(at)
+    } else {
+      expect reply.status() == 404 and reply.body == unknown.body
+    }
+  }
+}
+
+data OpenFlag is Json { certificate: Text, check: Text }
+data ShownCheck is Json { id: Text, outcome: Text }
+data Standing is Json { certificate: Text?, last_good_check: Text?, is_in_service: Bool }
+
+fn Game.compare_as_staff(self, reader: TestClient) {
+  expect read_list<Shown>(reader, "/certificates?") == @model.list(none)
+  for n, customer in @customers {
+    expect read_list<Shown>(reader, "/certificates?subject={customer.id}&")
+      == @model.list(:customer(n))
+  }
+
+  for n, id in @model.standards {
+    expect read_list<Shown>(reader, "/certificates?subject={id}&") == @model.list(:standard(n))
+
+    checks = @model.checks.filter(it => it.standard == n)
+    expect read_list<ShownCheck>(reader, "/standards/{id}/checks?") == checks.map(it => ShownCheck {
+      id: it.id,
+      outcome: if it.passed { "passed" } else { "failed" },
+    })
+
+    expect json.decode<Standing>(reader.get("/standards/{id}").body) == Standing {
+      certificate: @model.id_of(@model.current(n)),
+      last_good_check: checks.last_where(it => it.passed)?.id,
+      is_in_service: @model.is_in_service(n),
+    }
+  }
+
+  open = @model.doubts.filter(it => it.decision is none).sorted_by(it => it.sheet)
+  expect read_list<OpenFlag>(reader, "/open-flags?")
+    == open.map(it => OpenFlag { certificate: @model.sheets[it.sheet].id, check: it.check })
 }
 
 test "the server agrees with a plain model of the lab" (seed: u64) with scenarios {
@@ -288,6 +384,7 @@ test "the server agrees with a plain model of the lab" (seed: u64) with scenario
       }
     }
 
-    game.compare()
+    for reader in [manager(), game.tom] { game.compare_as_staff(reader) }
+    for customer in 0..customer_count { game.compare_as_customer(customer) }
   })
 }
