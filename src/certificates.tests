@@ -1,4 +1,6 @@
+import json
 import server/scenarios
+import ./lab/records { Contribution }
 import ./scenes {
   Job, Lab, certified_standard, of_customer, of_standard, add_standard, admit, expect_refusal,
   manager, outside_body, record_outside, with_server,
@@ -92,5 +94,38 @@ test "a customer reads only their own certificates" {
     ] {
       expect bo.get("/certificates{query}").int_at("items.size") == 0
     }
+  })
+}
+
+test "a certificate says all that was sent for it, and who issued it and when" {
+  with_server(() => {
+    (tom, ann, block) =
+      (admit("tom", "technician"), admit("ann", "customer"), add_standard("block"))
+    outside = record_outside(block, outside_body("12", "2029-05-06"))
+    expect outside.json_at("subject") == json.encode(of_standard(block))
+    expect outside.json_at("outside") == `{"lab":"National Lab","number":"N-1"}`
+    expect outside.text_at("measurement") == "10 mm + 2 um" and outside.text_at("unit") == "um"
+    expect outside.text_at("valid_until") == "2029-05-06"
+    expect outside.text_at("issued_by") == "quinn"
+
+    job = Job {
+      subject: of_customer(ann.id),
+      standards: [block],
+      contributions: [
+        Contribution { source: "drift", uncertainty: 4 },
+        Contribution { source: "heat", uncertainty: 3 },
+      ],
+      valid_until: "2028-02-29",
+    }
+
+    seen = ann.client.get("/certificates/{job.send(tom.client).text_at("id")}")
+    expect seen.json_at("subject") == json.encode(job.subject)
+    expect seen.text_at("measurement") == job.measurement and seen.text_at("unit") == "um"
+    expect seen.json_at("contributions")
+      == `[{"source":"drift","uncertainty":"4"},{"source":"heat","uncertainty":"3"}]`
+    expect seen.text_at("standards.0.standard") == block
+    expect seen.text_at("standards.0.name") == "block"
+    expect seen.text_at("uncertainty") == "13" and seen.text_at("valid_until") == "2028-02-29"
+    expect seen.text_at("issued_by") == tom.id and seen.is_time_near("issued_at", 0s)
   })
 }

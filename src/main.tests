@@ -6,8 +6,8 @@ import server/scenarios { anonymous }
 import server/two_worlds
 import ./lab/records { Instrument }
 import ./scenes {
-  Job, Lab, admit, certificate_of, correct_outside, certified_standard, manager, record_check,
-  review_flag, with_server,
+  Job, Lab, admit, certificate_of, correct_outside, certified_standard, manager, of_customer,
+  record_check, review_flag, with_server,
 }
 
 // A customer with a corrected certificate, a flag that's been reviewed and one that's open.
@@ -51,5 +51,24 @@ test "no other customer can tell that Ann has a certificate" with scenarios {
     _ = worlds.secretly(owner: lab.tom, outsiders: [bo.client, anonymous()], () => lab.certify([
       block,
     ]))
+  })
+}
+
+test "no other customer can tell that Ann's certificate was flagged, reviewed or corrected"
+    with scenarios {
+  secret = each("flagged", "reviewed", "corrected")
+  two_worlds.run(with_server, worlds => {
+    (lab, bo) = (Lab(), admit("bo", "customer"))
+    (of_both, only_anns) = (certified_standard(), certified_standard())
+    _ = Lab { ..lab, ann: bo }.certify([of_both])
+    id = lab.certify([of_both, only_anns]).text_at("id")
+    check = record_check(of_both, "failed").text_at("id")
+
+    fix = Job { subject: of_customer(lab.ann.id), standards: [only_anns], corrects: id }
+    _ = worlds.secretly(owner: manager(), outsiders: [bo.client, anonymous()], () => match secret {
+      "flagged" => record_check(only_anns, "failed")
+      "reviewed" => review_flag(id, check, "cleared")
+      else => fix.send(lab.tom)
+    })
   })
 }
