@@ -31,6 +31,14 @@ internal spec fn has_same_flags_but(state: State, before: State, check: Str) -> 
   }
 }
 
+// Whether the only change to the flags is that this one was added to some certificates.
+internal spec fn has_only_added(state: State, before: State, check: Str, flag: Flag) -> Bool {
+  every key: (Text, Text) {
+    state.flags.row(key) == before.flags.row(key)
+      or (key.1 == check and before.flags.row(key) is none and state.flags.row(key) == flag)
+  }
+}
+
 // Flags the work that relied on `flag.standard` after the id `since`, and returns how many
 // certificates that is. It's all done in the change that records the check, so nobody can issue on
 // a certificate that's still waiting for its flag.
@@ -39,11 +47,11 @@ internal fn raise(edit state: State, check: Str, since: Str, flag: Flag) -> Int 
     has_flagged_exactly(state, check, flag.standard, since)
   }
 
-  claim has_same_flags_but(state, old state, check)
+  claim has_only_added(state, old state, check, flag)
 
   suspects = find_suspects(state, flag.standard, since)
   for id in suspects {
-    invariant has_same_flags_but(state, old state, check)
+    invariant has_only_added(state, old state, check, flag)
     invariant if has_flagged_nothing(old state, check) {
       every other: Text {
         has_flag(state, other, check) == (suspects.has(other) and not _rest.has(other))
