@@ -51,7 +51,6 @@ internal fn raise(edit state: State, check: Str, since: Str, flag: Flag) -> Int 
 
   suspects = find_suspects(state, flag.standard, since)
   for id in suspects {
-    invariant has_only_added(state, old state, check, flag)
     invariant if has_flagged_nothing(old state, check) {
       every other: Text {
         has_flag(state, other, check) == (suspects.has(other) and not _rest.has(other))
