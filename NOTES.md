@@ -51,6 +51,9 @@
   corrects an outside certificate, and it corrects no other kind.
 - A customer gets 404 for anyone else's certificate, including those of the lab's standards. Their
   own shows each standard's name and uncertainty.
+- A customer who lists any other subject gets an empty list, and can't tell from the wait how many
+  certificates that subject has.
 - A certificate names 1 to 50 different standards, and has up to 100 contributions. Names take up
   to 200 bytes, units 40, measurements 4,000, and notes and reasons 2,000.
-- People and standards are never removed or renamed. A person leaves by losing their token.
+- People and standards are never removed or renamed, and nobody's role changes. A person leaves by
+  losing their token.

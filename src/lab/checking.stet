@@ -41,7 +41,7 @@ pub fn record(
 
   claim if succeeds { flagging.has_same_flags_but(state, old state, result.0) }
 
-  // A new id has no flags yet, but the prover doesn't know that of ids.
+  // A new id has no flags yet. promises.stet proves that, from the rows that routes can save.
   claim if succeeds and flagging.has_flagged_nothing(old state, result.0) {
     (old state).standards.row(standard_id) is some(before) and match outcome {
       :passed => flagging.has_flagged_nothing(state, result.0)
