@@ -1,6 +1,7 @@
 #!/usr/bin/env python3
-"""Tries the built server as its memory fills up with certificates. A standard that little work
-relied on can still fail a check. PROGRAM and PORT name the server."""
+"""Fills the built server's memory with certificates. For as long as it has room to issue them, a
+manager can stop bad work: fail a standard that little relied on, uphold its flag, or revoke a
+token. PROGRAM and PORT name the server."""
 import http.client
 import json
 import os
@@ -10,6 +11,8 @@ from concurrent.futures import ThreadPoolExecutor
 
 MANAGER = "the-quality-managers-token"
 SETTINGS = {"MANAGER_TOKENS": f"quinn:{MANAGER}", "STET_MEMORY": "24M"}
+BATCH = 2_000
+MOST_BATCHES = 50
 FIGURES = {"measurement": "1 um high", "unit": "um", "valid_until": "9999-12-31"}
 per_thread = threading.local()
 
@@ -18,9 +21,13 @@ def send(token, method, path, body=None):
     if not hasattr(per_thread, "connection"):
         per_thread.connection = http.client.HTTPConnection("127.0.0.1", int(os.environ["PORT"]), timeout=120)
     headers = {"authorization": f"Bearer {token}", "content-type": "application/json"}
-    per_thread.connection.request(method, path, body and json.dumps(body), headers)
-    reply = per_thread.connection.getresponse()
-    return reply.status, json.loads(reply.read() or "null")
+    try:
+        per_thread.connection.request(method, path, body and json.dumps(body), headers)
+        reply = per_thread.connection.getresponse()
+        return reply.status, json.loads(reply.read() or "null")
+    except ConnectionError:
+        per_thread.connection.close()  # The next request opens it again.
+        raise
 
 
 def add(path, body):
@@ -35,9 +42,45 @@ def certified_standard():
     return standard
 
 
-def certify(standard):
+def issue(standard):
     gauge = {"kind": "instrument", "customer": ann, "description": "gauge"}
-    return send(tom, "POST", "/certificates", {**FIGURES, "subject": gauge, "standards": [standard], "contributions": []})[0]
+    return send(tom, "POST", "/certificates", {**FIGURES, "subject": gauge, "standards": [standard], "contributions": []})
+
+
+def has_room_for_a_batch(pool, standard):
+    try:
+        statuses = {status for status, _ in pool.map(issue, [standard] * BATCH)}
+    except ConnectionError:  # At its limit, the server's library may close a connection.
+        return False
+    assert statuses <= {201, 503, 507}, statuses
+    return statuses == {201}
+
+
+def spare_work():
+    """Returns a standard, the one certificate that relied on it, and a technician."""
+    standard = certified_standard()
+    status, certificate = issue(standard)
+    assert status == 201
+    return standard, certificate["id"], add("/people", {"name": "Tess", "role": "technician"})["id"]
+
+
+def stop_bad_work(standard, certificate, technician):
+    """Returns the first step that the server wouldn't take, or None."""
+    try:
+        status, check = send(MANAGER, "POST", f"/standards/{standard}/checks", {"outcome": "failed"})
+        if status != 201:
+            return "the failed check", status, check
+        assert check["certificates_flagged"] == 1
+
+        review = {"decision": "upheld", "reason": "It had drifted."}
+        status, reply = send(MANAGER, "POST", f"/certificates/{certificate}/flags/{check['id']}/review", review)
+        if status != 201:
+            return "the review", status, reply
+
+        status, reply = send(MANAGER, "DELETE", f"/people/{technician}/token")
+        return None if status == 204 else ("revoking a token", status, reply)
+    except ConnectionError as error:
+        return "a lost connection", error
 
 
 with open("server.log", "w") as log:
@@ -46,13 +89,15 @@ try:
     assert server.stdout.readline(), "the server didn't start"
     tom = add("/people", {"name": "Tom", "role": "technician"})["token"]
     ann = add("/people", {"name": "Ann", "role": "customer"})["id"]
-    busy, spare = certified_standard(), certified_standard()
-    assert certify(spare) == 201
+    busy, spares = certified_standard(), [spare_work() for _ in range(MOST_BATCHES)]
+    batches, refusal = 0, None
     with ThreadPoolExecutor(8) as pool:
-        assert set(pool.map(certify, [busy] * 45_000)) == {201}
+        while has_room_for_a_batch(pool, busy):
+            assert refusal is None, f"refused at {batches * BATCH} certificates, and then issued more: {refusal}"
+            refusal = pool.submit(stop_bad_work, *spares[batches]).result()
+            batches += 1
 
-    del per_thread.connection  # It may have been idle for too long.
-    assert add(f"/standards/{spare}/checks", {"outcome": "failed"})["certificates_flagged"] == 1
-    assert certify(spare) == 409
+    print(f"full after {batches * BATCH} certificates")
+    assert batches >= 10 and server.poll() is None
 finally:
     server.kill()
