@@ -49,11 +49,14 @@ def issue(standard):
 
 def has_room_for_a_batch(pool, standard):
     try:
-        statuses = {status for status, _ in pool.map(issue, [standard] * BATCH)}
+        refusals = [(status, reply) for status, reply in pool.map(issue, [standard] * BATCH) if status != 201]
     except ConnectionError:  # At its limit, the server's library may close a connection.
         return False
-    assert statuses <= {201, 503, 507}, statuses
-    return statuses == {201}
+
+    # A write that runs out of memory while it's being saved gets 500 unsure.
+    for status, reply in refusals:
+        assert status in (503, 507) or (status, reply["error"]) == (500, "unsure"), (status, reply)
+    return not refusals
 
 
 def spare_work():
