@@ -70,20 +70,33 @@ spec fn is_due(state: State, id: Str, standard: Str, suspects: Set<Text>) -> Boo
     )
 }
 
-// A certificate only cites earlier ones, so one pass in the order of issue reaches any depth.
+// A certificate only cites earlier ones, so one pass in the order of issue reaches any depth. The
+// pass may cover all of the lab's work, so it keeps nothing of the certificates that it leaves
+// alone.
 fn find_suspects(state: State, standard: Str, since: Str) -> Set<Text> {
   claim every id: Text {
     result.has(id) == (id > since and is_due(state, id, standard, result))
   }
 
   var suspects = Set<Text>()
-  ids = state.certificates.all().after(since).keys()
-  for done, id in ids {
-    invariant every other: Text {
-      suspects.has(other) == (ids[..done].has(other) and is_due(state, other, standard, suspects))
+  for row in state.certificates.all().after(since) {
+    // The walk is in order, so what's left of it comes after all that it has passed.
+    invariant every left: Text, other: Text {
+      if _rest.rows_left().has(left)
+          and other > left
+          and state.certificates.row(other) is not none {
+        _rest.rows_left().has(other)
+      }
     }
 
-    if is_suspect(state.cited(id), standard, suspects) { suspects.add(id) }
+    invariant every other: Text {
+      suspects.has(other)
+        == (other > since
+          and not _rest.rows_left().has(other)
+          and is_due(state, other, standard, suspects))
+    }
+
+    if is_suspect(row.value(), standard, suspects) { suspects.add(row.key()) }
   }
 
   suspects
