@@ -1,4 +1,4 @@
-import server/scenarios { move_clock }
+import server/scenarios { move_clock, power_loss, start }
 import ../scenes {
   Lab, add_standard, certified_standard, expect_refusal, record_check, record_outside, reread,
   with_server,
@@ -60,6 +60,21 @@ test "work is flagged by the order that things happened in, even if the clock go
     move_clock(-1h)
     _ = record_check(primary, "passed")
     move_clock(-1h)
+    later = lab.certify([primary])
+    _ = record_check(primary, "failed")
+    expect scenes.is_flagged(later) and not scenes.is_flagged(earlier)
+  })
+}
+
+test "work is still flagged in order if the clock goes back during a power cut" {
+  with_server(() => {
+    (lab, primary) = (Lab(), certified_standard())
+    earlier = lab.certify([primary])
+    _ = record_check(primary, "passed")
+    power_loss()
+    move_clock(-1h)
+    start([])
+
     later = lab.certify([primary])
     _ = record_check(primary, "failed")
     expect scenes.is_flagged(later) and not scenes.is_flagged(earlier)

@@ -88,6 +88,21 @@ internal fn State.correction_of(self, original: Str) -> Text? {
   id
 }
 
+// Whether each row that's new to the table sorts after every standard, certificate and check that
+// was saved before.
+fn adds_only_later_ids<Row: Copy + Owned + Equal, By: store.Indexes<Text, Row>>(
+  rows: store.Table<Text, Row, store.InMemory, By>,
+  old_rows: store.Table<Text, Row, store.InMemory, By>,
+  before: State,
+) -> Bool {
+  rows.all_changes(old_rows, (id, old_row, _) => {
+    if old_row is not none { return true }
+    before.standards.all().from(id).first() is none
+      and before.certificates.all().from(id).first() is none
+      and before.checks.all().from(id).first() is none
+  })
+}
+
 pub State is saved_state.Stored {
   // A token may be revoked while a request that used it is still running.
   fn check_caller(self, user: saved_state.AppUser, _now: Moment) {
@@ -167,6 +182,16 @@ pub State is saved_state.Stored {
       issuer_is_allowed,
     )
     proved require kept_issuer_is_allowed
+
+    // Flagging tells which work came after a good check by comparing their ids.
+    ids_are_in_order = adds_only_later_ids(standards, before.standards, before)
+      and adds_only_later_ids(certificates, before.certificates, before)
+      and adds_only_later_ids(checks, before.checks, before)
+
+    tx.guard_rule(
+      "a new standard, certificate or check sorts after all earlier ones",
+      ids_are_in_order,
+    )
 
     // Flagging relies on this, and it also means that no chain of certificates is a loop.
     cites_earlier = certificates.all_changes(before.certificates, (id, _, row) => {

@@ -6,6 +6,9 @@ import ./records { Outcome, Outside, Reference, Review, Subject }
 
 const now = Moment.epoch()
 
+// It sorts after every id in the lab that `is_allowed` begins with.
+const new_id = "z"
+
 fn certificate_citing(cited: [Str], issued_by: Str = "me") -> Certificate {
   Certificate {
     subject: of_customer("ann"),
@@ -36,7 +39,7 @@ const ann = Person { name: "Ann", role: :customer, token_hash: "hash" }
 
 const block = Standard { name: "block" }
 const failed_block = Standard { ..block, is_in_service: false }
-const passed_block = Standard { ..block, last_good_check: "k2" }
+const passed_block = Standard { ..block, last_good_check: new_id }
 
 const failure = Check {
   standard: "s",
@@ -69,16 +72,19 @@ fn is_allowed(role: Role, make_edit: fn(edit State)) -> Bool {
   before.checks.put("k", failure)
   before.flags.put(("c2", "open"), open)
   before.flags.put(("c2", "cleared"), cleared)
+  is_allowed_after(before, role, make_edit)
+}
 
+fn is_allowed_after(before: State, role: Role, make_edit: fn(edit State)) -> Bool {
   var after = copy before, tx = saved_state.fake_tx("me", now, role.level)
   make_edit(edit after)
   saved_state.run_rules(before, after, edit tx)
   tx.broken_rule is none
 }
 
-// Adds the check "k2" of the standard "s", and leaves that standard as given.
+// Adds a check of the standard "s", and leaves that standard as given.
 fn add_check(edit state: State, outcome: Outcome, standard: Standard) {
-  state.checks.put("k2", Check { ..failure, outcome })
+  state.checks.put(new_id, Check { ..failure, outcome })
   state.standards.put("s", standard)
 }
 
@@ -86,13 +92,13 @@ test "only a manager adds a person, a standard, a check or a flag, or reviews a 
   role = each(Role.all)
   person = Person { name: "Tom", role: :technician, token_hash: none }
   expect is_allowed(role, state => state.people.put("p", person)) == (role is :manager)
-  expect is_allowed(role, state => state.standards.put("new", block)) == (role is :manager)
+  expect is_allowed(role, state => state.standards.put(new_id, block)) == (role is :manager)
   expect is_allowed(role, state => add_check(edit state, :passed, passed_block))
     == (role is :manager)
   expect is_allowed(role, state => state.flags.put(("c2", "open"), cleared)) == (role is :manager)
   expect (role is :manager) == is_allowed(role, state => {
     add_check(edit state, :failed, failed_block)
-    state.flags.put(("c2", "k2"), open)
+    state.flags.put(("c2", new_id), open)
   })
 }
 
@@ -108,16 +114,16 @@ test "only a person's token ever changes, and only a manager changes it" {
 test "a manager begins a chain and a technician adds to it, each in their own name" {
   role = each(Role.all)
   (first, next) = (certificate_citing([]), certificate_citing(["c2"]))
-  expect is_allowed(role, state => state.certificates.put("c3", first)) == (role is :manager)
-  expect is_allowed(role, state => state.certificates.put("c3", next)) == (role is :technician)
+  expect is_allowed(role, state => state.certificates.put(new_id, first)) == (role is :manager)
+  expect is_allowed(role, state => state.certificates.put(new_id, next)) == (role is :technician)
   expect not is_allowed(
     role,
-    state => state.certificates.put("c3", certificate_citing(["c2"], "you")),
+    state => state.certificates.put(new_id, certificate_citing(["c2"], "you")),
   )
 }
 
 test "only its own check passes or fails a standard, whether it's old or new" {
-  (id, checked) = (each("t", "new"), each(passed_block, failed_block))
+  (id, checked) = (each("t", new_id), each(passed_block, failed_block))
   expect not is_allowed(:manager, state => state.standards.put(id, checked))
   expect not is_allowed(:manager, state => {
     add_check(edit state, :passed, passed_block)
@@ -127,7 +133,7 @@ test "only its own check passes or fails a standard, whether it's old or new" {
 
 test "a standard stands as its new check says" {
   (outcome, is_in_service) = (each(Outcome.all), each(true, false))
-  last_good_check: Text? = each(none, "k", "k2")
+  last_good_check: Text? = each(none, "k", new_id)
   standard = Standard { ..block, is_in_service, last_good_check }
   expect is_allowed(:manager, state => add_check(edit state, outcome, standard))
     == (standard == if outcome is :passed { passed_block } else { failed_block })
@@ -135,24 +141,48 @@ test "a standard stands as its new check says" {
 
 test "a check is of a standard that exists" {
   stray = Check { ..failure, standard: "unknown" }
-  expect not is_allowed(:manager, state => state.checks.put("k2", stray))
+  expect not is_allowed(:manager, state => state.checks.put(new_id, stray))
 }
 
 test "a flag is only raised as its standard fails a check" {
   expect not is_allowed(:manager, state => state.flags.put(("c2", each("k", "unknown")), open))
   expect not is_allowed(:manager, state => {
     add_check(edit state, :passed, passed_block)
-    state.flags.put(("c2", "k2"), open)
+    state.flags.put(("c2", new_id), open)
   })
 
   expect not is_allowed(:manager, state => {
     add_check(edit state, :failed, failed_block)
-    state.flags.put(("c2", "k2"), Flag { ..open, standard: "t" })
+    state.flags.put(("c2", new_id), Flag { ..open, standard: "t" })
   })
 }
 
+fn add_row(edit state: State, kind: Str, id: Str) {
+  match kind {
+    "standard" => state.standards.put(id, block)
+    "certificate" => state.certificates.put(id, certificate_citing([]))
+    else => {
+      state.checks.put(id, failure)
+      state.standards.put("s", failed_block)
+    }
+  }
+}
+
+test "a new standard, certificate or check sorts after all of those that came before it" {
+  (newest, added) =
+    (each("standard", "certificate", "check"), each("standard", "certificate", "check"))
+  id = each("a", "x", "y", new_id)
+  var before = State {}
+  add_row(edit before, newest, "y")
+  before.standards.put("s", block)
+  if id == "y" and added == newest { return }  // That would be no new row.
+
+  expect is_allowed_after(before, :manager, state => add_row(edit state, added, id))
+    == (id == new_id)
+}
+
 test "a certificate only cites earlier ones" {
-  (id, cited) = each(("c1", "c2"), ("c3", "c3"), ("c3", "c0"))
+  (id, cited) = each(("c1", "c2"), (new_id, new_id), (new_id, "c0"))
   expect not is_allowed(:technician, state => state.certificates.put(id, certificate_citing([
     cited,
   ])))
@@ -162,7 +192,7 @@ test "a correction is of the same kind as its original, and for the same standar
   (subject, original) =
     (each(of_customer("ann"), of_customer("bo"), of_customer("u")), each("c2", "u1", "unknown"))
   correction = Certificate { ..certificate_citing([]), subject, corrects: original }
-  expect is_allowed(:manager, state => state.certificates.put("v", correction))
+  expect is_allowed(:manager, state => state.certificates.put(new_id, correction))
     == (subject == of_customer("ann") and original == "c2")
 }
 
@@ -171,17 +201,18 @@ test "only an outside certificate for the same standard corrects one" {
     (each(of_standard("u"), of_standard("s"), of_customer("u")), each(true, false))
   var correction = outside_certificate(subject, corrects: "u1")
   if not is_outside { correction.outside = none }
-  expect is_allowed(:manager, state => state.certificates.put("v", correction))
+  expect is_allowed(:manager, state => state.certificates.put(new_id, correction))
     == (subject == of_standard("u") and is_outside)
 }
 
 test "a standard is on its latest calibration, as it has been corrected" {
   corrects: Text? = each(none, "u1", "u2")
-  current: Text? = each(none, "u1", "u2", "u3")
-  expect (current == if corrects == "u1" { "u2" } else { "u3" }) == is_allowed(:manager, state => {
-    state.certificates.put("u3", outside_certificate(of_standard("u"), corrects))
-    state.standards.put("u", Standard { ..block, certificate: current })
-  })
+  current: Text? = each(none, "u1", "u2", new_id)
+  expect (current == if corrects == "u1" { "u2" } else { new_id })
+    == is_allowed(:manager, state => {
+      state.certificates.put(new_id, outside_certificate(of_standard("u"), corrects))
+      state.standards.put("u", Standard { ..block, certificate: current })
+    })
 }
 
 test "a standard never goes back to an older certificate, or takes another's" {
@@ -192,9 +223,9 @@ test "a standard never goes back to an older certificate, or takes another's" {
   }))
 
   expect not is_allowed(:manager, state => {
-    state.certificates.put("u3", outside_certificate(of_standard("u")))
+    state.certificates.put(new_id, outside_certificate(of_standard("u")))
     for id in ["u", "s"] {
-      state.standards.put(id, Standard { ..block, certificate: "u3" })
+      state.standards.put(id, Standard { ..block, certificate: new_id })
     }
   })
 }
@@ -212,6 +243,6 @@ test "nobody rewrites or removes what's on record" {
   expect not is_allowed(role, state => state.flags.put(("c2", "cleared"), open))
   expect not is_allowed(role, state => {
     add_check(edit state, :failed, failed_block)
-    state.flags.put(("c2", "k2"), cleared)
+    state.flags.put(("c2", new_id), cleared)
   })
 }
