@@ -17,7 +17,25 @@
    certificate, since its figures are known to be wrong. The spec doesn't list this refusal.
 5. **Is a correction new work?** We assume so. It needs a sound chain on the day that it's issued,
    and takes each standard's certificate of that day. So it doesn't inherit its original's flags,
-   which stay on the original until they're reviewed.
+   which stay on the original until they're reviewed. That's unsafe if the lab also corrects typing
+   without measuring again:
+   - Once a failed standard is back in service, a technician can correct a certificate whose flag
+     was upheld, with the same figures. The customer's standing certificate then has no flag.
+   - If a standard was recalibrated in between, the correction states another uncertainty, and a
+     failure in the original's chain flags only the original.
+
+   The alternative is a correction that keeps its original's chain, date of work and flags.
+6. **Can a check be taken back?** We assume not. If a manager records `passed` by mistake, and then
+   `failed`, none of the work before the mistake is flagged, and there's no other way to flag it.
+   The alternative is to let a failure name the good check that it withdraws.
+7. **Can a certificate be withdrawn?** We assume not. One that's issued to the wrong customer stays
+   readable by them for good, and a correction can't move it. The alternative is to let the manager
+   withdraw it, which would hide it from that customer.
+8. **What should happen when a failure has more flags than memory can take?** The check is refused
+   whole, so the standard stays in service until the manager sends it again with more memory
+   (README.md, "Large failures"). A 128 MB server holds over 300,000 small certificates, but can't
+   flag 80,000 at once. The alternative is to save the check first and flag in batches, with all
+   issuing stopped until that's done. Customers would then see some flags late.
 
 ## Rules that must always hold
 
@@ -42,8 +60,8 @@
 - Checks have no schedule, so a standard that's overdue for one can still be used.
 - New work relies on a standard's latest calibration, as it has been corrected.
 - A chain is circular if it holds any certificate, old or new, for the standard being calibrated.
-- A certificate is in date through the whole of `valid_until`, in UTC. Only a correction may be
-  issued with a date that has passed.
+- A certificate is in date through the whole of `valid_until`, in UTC by the server's clock. Only a
+  correction may be issued with a date that has passed.
 - A certificate and the standards that it names must have the same unit, spelled the same way.
   Nothing is converted, and no coverage factor is applied.
 - A certificate is corrected at most once. After that, correct the correction.

@@ -10,7 +10,8 @@ import ./paging { Listing, Paging, listing }
 pub fn add_routes(edit router: http.Router<Text>) {
   router.read("GET /standards/:id/checks", list)
 
-  // A failure has to be recorded however much work it flags, even if other writers wait for it.
+  // A failure may flag all of the lab's work, so it gets far more time and memory than other
+  // writes.
   router.with(http.Options { cpu: 60s, time_limit: 120s, memory: 8 << 30 }, group => {
     group.write("POST /standards/:id/checks", record)
   })
