@@ -2,6 +2,7 @@
 import json { Json }
 import server/scenarios { Reply, TestClient, as_user }
 import ./lab/records { Contribution, Instrument, OwnStandard, Subject }
+import ./lab/uncertainty { Uncertainty }
 import ./main
 
 const manager_token = "the-quality-managers-token"
@@ -106,6 +107,35 @@ pub fn Lab.standard_on(self, take standards: List<Text>) -> Text {
   id
 }
 
+fn contributing(amount: Uncertainty) -> List<Contribution> {
+  [Contribution { source: "repeatability", uncertainty: amount }]
+}
+
+// A short chain. Standard A has an outside certificate of 0.03, and has passed check P1. Standard B
+// was then calibrated against A, giving B1 of 0.05, and Ann's certificate X of 0.13 was issued on
+// B.
+pub data Bench { lab: Lab, a: Text, b: Text, p1: Text, b1: Text, x: Text, b_job: Job, x_job: Job }
+
+pub fn Bench.new() -> Bench {
+  (lab, a, b) = (Lab(), certified_standard("0.03"), add_standard("working standard"))
+  p1 = record_check(a, "passed").text_at("id")
+  b_job = Job { subject: of_standard(b), standards: [a], contributions: contributing(0.04) }
+  x_job = Job {
+    subject: of_customer(lab.ann.id),
+    standards: [b],
+    contributions: contributing(0.12),
+  }
+
+  b1 = b_job.send(lab.tom).text_at("id")
+  x = x_job.send(lab.tom).text_at("id")
+  Bench { lab, a, b, p1, b1, x, b_job, x_job }
+}
+
+// Tom corrects a certificate, and doesn't say that he measured again.
+pub fn Lab.amend(self, original: Str, job: Job) -> Reply {
+  Job { ..job, corrects: original }.send(@tom)
+}
+
 pub fn expect_refusal(reply: Reply, status: Int, code: Str) {
   expect reply.status() == status and reply.text_at("error") == code
 }
@@ -115,6 +145,16 @@ pub fn record_check(standard: Str, outcome: Str) -> Reply {
     manager().post("/standards/{standard}/checks", json.object().put("outcome", outcome).finish())
   expect reply.status() == 201
   reply
+}
+
+data OpenFlag is Json { certificate: Text, check: Text }
+
+// The certificates that a check has just flagged, oldest first.
+pub fn flagged_by(check: Reply) -> List<Text> {
+  open = json.decode<List<OpenFlag>>(manager().get("/open-flags").json_at("items"))
+  flagged = open.filter(it => it.check == check.text_at("id")).map(it => it.certificate)
+  expect check.int_at("certificates_flagged") == flagged.size
+  flagged
 }
 
 // The certificate that an earlier reply showed, as it stands now.
