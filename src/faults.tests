@@ -40,7 +40,13 @@ test "of two corrections at once, or two reviews, only one is kept" {
     (lab, block) = (Lab(), certified_standard())
     id = lab.certify([block]).text_at("id")
     check = record_check(block, "failed").text_at("id")
-    fix = Job { subject: of_customer(lab.ann.id), standards: [certified_standard()], corrects: id }
+    fix = Job {
+      subject: of_customer(lab.ann.id),
+      standards: [certified_standard()],
+      corrects: id,
+      measured_again: true,
+    }
+
     statuses = simulate(only: [], () => tasks.map_index(4, i => {
       if i < 2 { fix.send(lab.tom).status() } else { review_flag(id, check, "cleared").status() }
     }))

@@ -64,7 +64,13 @@ test "no other customer can tell that Ann's certificate was flagged, reviewed or
     id = lab.certify([of_both, only_anns]).text_at("id")
     check = record_check(of_both, "failed").text_at("id")
 
-    fix = Job { subject: of_customer(lab.ann.id), standards: [only_anns], corrects: id }
+    fix = Job {
+      subject: of_customer(lab.ann.id),
+      standards: [only_anns],
+      corrects: id,
+      measured_again: true,
+    }
+
     _ = worlds.secretly(owner: manager(), outsiders: [bo.client, anonymous()], () => match secret {
       "flagged" => record_check(only_anns, "failed")
       "reviewed" => review_flag(id, check, "cleared")

@@ -79,6 +79,7 @@ pub data Job is Json {
   contributions: List<Contribution> = [Contribution { source: "repeatability", uncertainty: 4 }],
   valid_until: Text = "2030-01-01",
   corrects: Text? = none,
+  measured_again: Bool? = none,
 }
 
 pub fn Job.send(self, by: TestClient) -> Reply { by.post("/certificates", json.encode(self)) }
@@ -134,6 +135,11 @@ pub fn Bench.new() -> Bench {
 // Tom corrects a certificate, and doesn't say that he measured again.
 pub fn Lab.amend(self, original: Str, job: Job) -> Reply {
   Job { ..job, corrects: original }.send(@tom)
+}
+
+// Tom measures again, and corrects a certificate with what he finds.
+pub fn Lab.measure_again(self, original: Str, job: Job) -> Reply {
+  Job { ..job, corrects: original, measured_again: true }.send(@tom)
 }
 
 pub fn expect_refusal(reply: Reply, status: Int, code: Str) {

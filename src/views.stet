@@ -18,6 +18,7 @@ pub data CertificateView {
   issued_at: Moment,
   issued_by: Text,
   corrects: Text?,
+  measured_again: Bool?,
   corrected_by: Text?,
   is_flagged: Bool,
   flags: List<FlagView>,
@@ -53,6 +54,7 @@ pub fn certificate(id: Str, issued: Issued) -> CertificateView {
     issued_at: stored.issued_at,
     issued_by: stored.issued_by,
     corrects: stored.corrects,
+    measured_again: stored.measured_again,
     corrected_by: issued.corrected_by,
     is_flagged: issued.is_flagged,
     flags: issued.flags.map(((check, it)) => flag(check, it)),

@@ -27,6 +27,7 @@ pub data Draft is Json {
   standards: StandardIds,
   valid_until: Date,
   corrects: Text?,
+  measured_again: Bool = false,
 }
 
 internal spec fn states_its_doubt(certificate: Certificate) -> Bool {
@@ -50,7 +51,17 @@ internal spec fn is_current(state: State, reference: Reference, unit: Text) -> B
 
 spec fn is_as_drafted(certificate: Certificate, draft: Draft) -> Bool {
   // A new field won't compile until it's listed here. `are_as_named` covers `standards`.
-  Draft { subject, measurement, unit, contributions, standards: _, valid_until, corrects } = draft
+  Draft {
+    subject,
+    measurement,
+    unit,
+    contributions,
+    standards: _,
+    valid_until,
+    corrects,
+    measured_again,
+  } = draft
+
   certificate == Certificate {
     ..certificate,
     subject,
@@ -59,6 +70,7 @@ spec fn is_as_drafted(certificate: Certificate, draft: Draft) -> Bool {
     contributions,
     valid_until,
     corrects,
+    measured_again: if corrects is none { none } else { some(measured_again) },
     outside: none,
   }
 }
@@ -95,7 +107,8 @@ spec fn may_save(
 }
 
 spec fn is_sound_work(state: State, draft: Draft, references: [Reference], today: Date) -> Bool {
-  are_as_named(state, references, draft)
+  (draft.corrects is not none or not draft.measured_again)
+    and are_as_named(state, references, draft)
     and chain.is_sound_chain(state, references, draft.subject, today)
     and uncertainty.fits(
       draft.contributions.map(it => it.uncertainty) + references.map(it => it.uncertainty)
@@ -135,6 +148,7 @@ pub fn issue(edit state: State, edit tx: Tx, draft: Draft) -> (Text, Certificate
   }
 
   access.permit(tx.role, :issue)
+  if draft.measured_again and draft.corrects is none { fail Refusal { reason: :not_a_correction } }
   references = draft.standards.map(id => reference_to(state, id, draft.unit))
   chain.check(state, references, draft.subject, time.date(tx.now))
 
@@ -148,6 +162,7 @@ pub fn issue(edit state: State, edit tx: Tx, draft: Draft) -> (Text, Certificate
     uncertainty: uncertainty.combine(parts) else fail Refusal { reason: :too_large },
     outside: none,
     corrects: draft.corrects,
+    measured_again: draft.corrects.map(_ => draft.measured_again),
     valid_until: draft.valid_until,
     issued_at: tx.now,
     issued_by: tx.user_id,
@@ -201,6 +216,7 @@ spec fn is_as_copied(certificate: Certificate, standard: Str, draft: OutsideDraf
       uncertainty: stated,
       valid_until,
       corrects,
+      measured_again: none,
     }
 }
 

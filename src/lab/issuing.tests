@@ -1,7 +1,7 @@
 import server/scenarios { day, move_clock }
 import ../scenes {
-  Job, Lab, admit, certificate_of, certified_standard, correct_outside, expect_refusal, is_flagged,
-  of_customer, of_standard, outside_body, record_check, reread, with_server,
+  Bench, Job, Lab, admit, certificate_of, certified_standard, correct_outside, expect_refusal,
+  is_flagged, of_customer, of_standard, outside_body, record_check, reread, with_server,
 }
 
 with scenarios
@@ -20,6 +20,21 @@ test "a correction points to its original, whose figures stay as they were" {
     expect reread(original).body == original.body.replace(`"corrected_by":null`, link)
     expect_refusal(fix.send(lab.tom), 409, "already_corrected")
     expect Job { ..fix, corrects: correction.text_at("id") }.send(lab.tom).status() == 201
+  })
+}
+
+test "only a technician's correction says whether it was measured again" {
+  with_server(() => {
+    Bench { lab, a, x, x_job, .. } = Bench()
+    expect_refusal(Job { ..x_job, measured_again: true }.send(lab.tom), 422, "not_a_correction")
+    expect x_job.send(lab.tom).json_at("measured_again") == "null"
+    expect Job { ..x_job, measured_again: false }.send(lab.tom).json_at("measured_again") == "null"
+
+    given: Bool? = each(none, false, true)
+    correction = Job { ..x_job, corrects: x, measured_again: given }.send(lab.tom)
+    expect correction.json_at("measured_again") == if given == true { "true" } else { "false" }
+    expect reread(correction).body == correction.body
+    expect correct_outside(a, certificate_of(a)).json_at("measured_again") == "null"
   })
 }
 
@@ -61,7 +76,7 @@ test "correcting a standard's older certificate leaves its newer one in use" {
   })
 }
 
-test "a correction needs a sound chain, and leaves its original's flag for review" {
+test "a correction that's measured again needs a sound chain, and leaves its original's flag" {
   with_server(() => {
     (lab, block) = (Lab(), certified_standard())
     original = lab.certify([block])
@@ -70,6 +85,7 @@ test "a correction needs a sound chain, and leaves its original's flag for revie
       subject: of_customer(lab.ann.id),
       standards: [block],
       corrects: original.text_at("id"),
+      measured_again: true,
     }
 
     expect_refusal(fix.send(lab.tom), 409, "failed_standard")

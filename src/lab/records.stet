@@ -58,6 +58,8 @@ pub data Certificate {
   valid_until: Date,
   issued_at: Moment,
   issued_by: Text,
+  // Only a technician's correction says. Those from before it was asked don't, and are new work.
+  measured_again: Bool? = none,
 }
 
 // The standard's id or the customer's, which its certificates are listed under.

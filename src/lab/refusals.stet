@@ -4,6 +4,7 @@ pub table Reason       | status: u16 | message: Str {
   unknown_standard     | 422         | "There is no such standard."
   unknown_customer     | 422         | "There is no such customer."
   unknown_original     | 422         | "There is no such certificate to correct."
+  not_a_correction     | 422         | "measured_again is only for a correction."
   wrong_original       | 422         | "The original is for someone else, or from another lab."
   already_corrected    | 409         | "That certificate has been corrected. Correct its correction."
   unit_mismatch        | 422         | "A standard's certificate is in another unit."
