@@ -25,7 +25,12 @@ data Sheet {
   unit: Text,
   last_day: Int,
   corrects: Int?,
+  measured_again: Bool? = none,
   uncertainty: F64,
+}
+
+fn Sheet.amended(self) -> Int? {
+  if @measured_again == false { @corrects } else { none }
 }
 
 // A true reason to refuse a certificate, with the id of what's at fault.
@@ -44,12 +49,30 @@ data Model {
 
 fn Model.correction_of(self, sheet: Int) -> Int? { @sheets.find_where(it => it.corrects == sheet) }
 
+fn Model.as_corrected(self, sheet: Int) -> Int {
+  @as_corrected(@correction_of(sheet) else return sheet)
+}
+
 // The latest calibration of the standard, as it has been corrected.
 fn Model.current(self, standard: Int) -> Int? {
-  var sheet =
+  @as_corrected(
     try @sheets.find_last_where(it => it.owner == :standard(standard) and it.corrects is none)
-  while @correction_of(sheet) is some(correction) { sheet = correction }
-  sheet
+  )
+}
+
+fn Model.standards_of(self, sheet: Int) -> List<Int> {
+  @sheets[sheet].cites.map(cited => {
+    :standard(standard) = @sheets[cited].owner else panic("only a standard's sheet is cited")
+    standard
+  })
+}
+
+// What a certificate would cite for this standard, if it amends that sheet or, with none, is new.
+fn Model.to_cite(self, standard: Int, amended: Int?) -> Int? {
+  original = amended else return @current(standard)
+  @as_corrected(
+    try @sheets[original].cites.first_where(it => @sheets[it].owner == :standard(standard))
+  )
 }
 
 fn Model.is_flagged(self, sheet: Int) -> Bool {
@@ -89,9 +112,38 @@ fn Model.objections_to_using(self, standard: Int, wanted: Sheet) -> List<Objecti
   found + @objections_to_chain(sheet, wanted.owner)
 }
 
+fn Model.objections_to_amending(
+  self,
+  original: Int,
+  wanted: Sheet,
+  used: [Int],
+) -> List<Objection> {
+  about = @sheets[original].id
+  var found = wanted.cites.flat_map(it => @objections_to_chain(it, wanted.owner))
+  if @is_flagged(original) {
+    found.push(Objection { status: 409, code: "flagged_chain", about })
+  }
+
+  if used.sorted() != @standards_of(original).sorted() {
+    found.push(Objection { status: 422, code: "different_standards", about })
+  }
+
+  for standard in used {
+    if @to_cite(standard, original) is some(cited) and @sheets[cited].unit != wanted.unit {
+      found.push(Objection { status: 422, code: "unit_mismatch", about: @standards[standard] })
+    }
+  }
+
+  found
+}
+
 // Every reason to refuse a certificate that names the standards `used`, or none if it's outside.
 fn Model.objections(self, wanted: Sheet, used: [Int]) -> List<Objection> {
-  var found = used.flat_map(it => @objections_to_using(it, wanted))
+  var found = match wanted.amended() {
+    some(original) => @objections_to_amending(original, wanted, used)
+    none => used.flat_map(it => @objections_to_using(it, wanted))
+  }
+
   if wanted.corrects is some(sheet) {
     original = @sheets[sheet]
     if original.owner != wanted.owner or original.cites.is_empty() != used.is_empty() {
@@ -109,6 +161,10 @@ fn Model.objections(self, wanted: Sheet, used: [Int]) -> List<Objection> {
 }
 
 fn Model.relied_on(self, sheet: Int, standard: Int, since: Int) -> Bool {
+  if @sheets[sheet].amended() is some(original) {
+    return ([original] + @sheets[sheet].cites).any(it => @relied_on(it, standard, since))
+  }
+
   @sheets[sheet].cites.any(cited => {
     (@sheets[cited].owner == :standard(standard) and @sheets[sheet].at > since)
       or @relied_on(cited, standard, since)
@@ -122,6 +178,7 @@ data Shown is Json {
   valid_until: Text,
   standards: List<ShownLink>,
   corrects: Text?,
+  measured_again: Bool?,
   corrected_by: Text?,
   is_flagged: Bool,
   flags: List<ShownFlag>,
@@ -134,13 +191,14 @@ data ShownReview { decision: Text }
 fn Model.id_of(self, sheet: Int?) -> Text? { @sheets[try sheet].id }
 
 fn Model.shown(self, sheet: Int) -> Shown {
-  Sheet { id, unit, last_day, cites, corrects, .. } = @sheets[sheet]
+  Sheet { id, unit, last_day, cites, corrects, measured_again, .. } = @sheets[sheet]
   Shown {
     id,
     unit,
     valid_until: date_of(last_day),
     standards: cites.map(it => ShownLink { certificate: @sheets[it].id }),
     corrects: @id_of(corrects),
+    measured_again,
     corrected_by: @id_of(@correction_of(sheet)),
     is_flagged: @is_flagged(sheet),
     flags: @doubts.filter(it => it.sheet == sheet).map(it => ShownFlag {
@@ -168,15 +226,13 @@ fn date_of(days: Int) -> Text {
   "{time.Date.of(2027, 3, 1)?.plus_days(days) else panic("a history is short")}"
 }
 
-// Now and then, a certificate to correct. It's usually one of the owner's, of the right kind.
+// A certificate to correct. It's usually one of the owner's that stands, of the right kind.
 fn Game.pick_original(edit self, owner: Owner, is_outside: Bool) -> Int? {
-  if @dice.below(4) != 0 { return none }
   is_careful = @dice.below(4) != 0
   var choices = List<Int>()
   for at, sheet in @model.sheets {
-    if not is_careful or (sheet.owner == owner and sheet.cites.is_empty() == is_outside) {
-      choices.push(at)
-    }
+    fits = sheet.owner == owner and sheet.cites.is_empty() == is_outside
+    if not is_careful or (fits and @model.correction_of(at) is none) { choices.push(at) }
   }
 
   @dice.choice(choices)
@@ -225,7 +281,7 @@ fn Game.settle(edit self, reply: Reply, wanted: Sheet, used: [Int]) {
 fn Game.record_outside(edit self, at: Int, standard: Int) {
   (last_day, unit, stated) = (@pick_last_day(), @pick_unit("um"), @dice.below(5))
   owner = Owner.standard(standard)
-  corrects = @pick_original(owner, is_outside: true)
+  corrects = if @dice.below(4) == 0 { @pick_original(owner, is_outside: true) } else { none }
   (id, body) = (@model.standards[standard], outside_body("{stated}", date_of(last_day), unit))
   reply = match corrects {
     some(original) => correct_outside(id, @model.sheets[original].id, body)
@@ -236,12 +292,26 @@ fn Game.record_outside(edit self, at: Int, standard: Int) {
   @settle(reply, wanted, [])
 }
 
+// An amendment usually names its original's standards, in any order.
+fn Game.pick_standards(edit self, owner: Owner, amended: Int?) -> List<Int> {
+  var used = if amended is some(original) { @model.standards_of(original) } else { [] }
+  if used.is_empty() or @dice.below(8) == 0 {
+    used = [@pick_standard(owner)]
+    if @dice.below(3) == 0 { used.push_unique(@pick_standard(owner)) }
+  }
+
+  @dice.shuffle(edit used)
+  used
+}
+
 fn Game.issue(edit self, at: Int, owner: Owner) {
-  var used: List<Int> = [@pick_standard(owner)]
-  if @dice.below(3) == 0 { used.push_unique(@pick_standard(owner)) }
-  cites = used.filter_map(it => @model.current(it))
+  corrects = if @dice.below(2) == 0 { @pick_original(owner, is_outside: false) } else { none }
+  measured_again = if corrects is none { none } else { some(@dice.below(3) == 0) }
+  amended = if measured_again == false { corrects } else { none }
+  used = @pick_standards(owner, amended)
+  cites = used.filter_map(it => @model.to_cite(it, amended))
   unit = @pick_unit(if cites.first() is some(cited) { @model.sheets[cited].unit } else { "um" })
-  (last_day, corrects) = (@pick_last_day(), @pick_original(owner, is_outside: false))
+  last_day = @pick_last_day()
   own = List.filled_by(@dice.below(3), n => Contribution {
     source: "drift",
     uncertainty: if n == 0 { 4 } else { 0.5 },
@@ -257,11 +327,12 @@ fn Game.issue(edit self, at: Int, owner: Owner) {
     contributions: own,
     valid_until: date_of(last_day),
     corrects: corrects.map(it => @model.sheets[it].id),
+    measured_again,
   }
 
   parts = own.map(it => F64(it.uncertainty)) + cites.map(it => @model.sheets[it].uncertainty)
   uncertainty = parts.sum(it => it * it).sqrt()
-  wanted = Sheet { at, owner, cites, unit, last_day, corrects, uncertainty }
+  wanted = Sheet { at, owner, cites, unit, last_day, corrects, measured_again, uncertainty }
   @settle(job.send(@tom), wanted, used)
 }
 

@@ -30,6 +30,27 @@ internal spec fn flags_exactly(before: State, after: State) -> Bool {
   }
 }
 
+// No amendment is issued while its original is flagged, and each flag that its original gets later
+// is raised on it too.
+internal spec fn amendments_escape_no_flag(before: State, after: State) -> Bool {
+  every id: Text {
+    if after.certificates.row(id) is some(certificate)
+        and certificate.measured_again == false
+        and certificate.corrects is some(original) {
+      if before.certificates.row(id) is none {
+        flagging.has_only_cleared_flags(after, original)
+      } else {
+        every check: Text {
+          if flagging.has_flag(after, original, check)
+              and not flagging.has_flag(before, original, check) {
+            flagging.has_flag(after, id, check)
+          }
+        }
+      }
+    }
+  }
+}
+
 // Whether each of these certificates cites the next, which is an earlier one.
 spec fn leads_up(state: State, path: [Text]) -> Bool {
   every at in 1..path.size {

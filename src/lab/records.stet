@@ -62,6 +62,11 @@ pub data Certificate {
   measured_again: Bool? = none,
 }
 
+// The original, if this is an amendment: the same measurement, written down again.
+pub fn Certificate.amends(self) -> Text? {
+  if @measured_again == false { @corrects } else { none }
+}
+
 // The standard's id or the customer's, which its certificates are listed under.
 pub fn Subject.id(self) -> Str {
   match self {

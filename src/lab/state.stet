@@ -284,6 +284,9 @@ pub State is saved_state.Stored {
       proved require if promises.is_consistent(before) { promises.is_consistent(after) }
       proved require promises.issues_soundly(before, after, time.date(tx.now))
       proved require if promises.is_consistent(before) { promises.flags_exactly(before, after) }
+      proved require if promises.is_consistent(before) {
+        promises.amendments_escape_no_flag(before, after)
+      }
     }
   }
 }
