@@ -15,16 +15,10 @@
 4. **What does correcting a standard's certificate do to those built on it?** They keep their
    figures and aren't flagged. But no new work is issued on a chain that holds a corrected
    certificate, since its figures are known to be wrong. The spec doesn't list this refusal.
-5. **Is a correction new work?** We assume so. It needs a sound chain on the day that it's issued,
-   and takes each standard's certificate of that day. So it doesn't inherit its original's flags,
-   which stay on the original until they're reviewed. That's unsafe if the lab also corrects typing
-   without measuring again:
-   - Once a failed standard is back in service, a technician can correct a certificate whose flag
-     was upheld, with the same figures. The customer's standing certificate then has no flag.
-   - If a standard was recalibrated in between, the correction states another uncertainty, and a
-     failure in the original's chain flags only the original.
-
-   The alternative is a correction that keeps its original's chain, date of work and flags.
+5. **What does an amendment cite if its standard's certificate was corrected by measuring again?**
+   We take that for a correction and not a later calibration, so the amendment cites it. Its
+   uncertainty may then be lower than its original's, and a failure in either chain flags it. The
+   alternative is to refuse it with `corrected_chain`, so that the lab measures the instrument again.
 6. **Can a check be taken back?** We assume not. If a manager records `passed` by mistake, and then
    `failed`, none of the work before the mistake is flagged, and there's no other way to flag it.
    The alternative is to let a failure name the good check that it withdraws.
@@ -43,15 +37,17 @@
    of the technician's contributions and of each standard's own uncertainty.
 2. When a standard fails a check, every certificate that relied on it since its last good check is
    flagged, however many standards lie between, and no other is.
-3. Nobody issues a certificate on a chain that's expired, flagged or circular.
+3. Nobody issues a certificate, amendments included, on a chain that's expired, flagged or circular.
 4. An issued certificate never changes or disappears, and nor does a check.
 5. A flag stays until the quality manager reviews it, and the review is kept for good.
 6. A customer reads only their own certificates.
 7. Only a technician issues a certificate, and only the quality manager records a check.
+8. An amendment never escapes a flag. It's refused while its original is flagged, and every failure
+   that later flags the original flags it too.
 
 ## Other rules
 
-- A standard that fails a check can't be named on a certificate until it passes one. A new
+- A standard that fails a check can't be used for new work until it passes one. A new
   certificate for it doesn't put it back in service, and doesn't count as a good check.
 - If a standard has never passed a check, a failure flags all the work that ever relied on it.
 - A failure doesn't flag the standard's own certificate.

@@ -6,17 +6,22 @@ internal spec fn has_flag(state: State, certificate: Str, check: Str) -> Bool {
   state.flags.row((certificate, check)) is not none
 }
 
-// Whether the check has flagged each certificate after `since` that used the standard or cites an
-// earlier one that it flagged, and no other. Only one set of certificates fits that.
+// Whether the check has flagged each certificate after `since` that used the standard, or cites or
+// amends an earlier one that it flagged, and no other. An amendment uses no standard itself. Only
+// one set of certificates fits that.
 internal spec fn has_flagged_exactly(state: State, check: Str, standard: Str, since: Str) -> Bool {
   every id: Text {
     has_flag(state, id, check)
       == (id > since
         and state.certificates.row(id) is some(certificate)
-        and certificate.references.any(
-          it => it.standard == standard
-            or (it.certificate < id and has_flag(state, it.certificate, check))
-        ))
+        and (certificate.references.any(
+          it => it.certificate < id and has_flag(state, it.certificate, check)
+        )
+          or if certificate.measured_again == false and certificate.corrects is some(original) {
+            original < id and has_flag(state, original, check)
+          } else {
+            certificate.references.any(it => it.standard == standard)
+          }))
   }
 }
 
@@ -65,14 +70,16 @@ internal fn raise(edit state: State, check: Str, since: Str, flag: Flag) -> Int 
 
 spec fn is_due(state: State, id: Str, standard: Str, suspects: Set<Text>) -> Bool {
   state.certificates.row(id) is some(certificate)
-    and certificate.references.any(
-      it => it.standard == standard or (it.certificate < id and suspects.has(it.certificate))
-    )
+    and (certificate.references.any(it => it.certificate < id and suspects.has(it.certificate))
+      or match certificate.amends() {
+        some(original) => original < id and suspects.has(original)
+        none => certificate.references.any(it => it.standard == standard)
+      })
 }
 
-// A certificate only cites earlier ones, so one pass in the order of issue reaches any depth. The
-// pass may cover all of the lab's work, so it keeps nothing of the certificates that it leaves
-// alone.
+// A certificate only cites or amends earlier ones, so one pass in the order of issue reaches any
+// depth. The pass may cover all of the lab's work, so it keeps nothing of the certificates that it
+// leaves alone.
 fn find_suspects(state: State, standard: Str, since: Str) -> Set<Text> {
   claim every id: Text {
     result.has(id) == (id > since and is_due(state, id, standard, result))
@@ -103,7 +110,10 @@ fn find_suspects(state: State, standard: Str, since: Str) -> Set<Text> {
 }
 
 fn is_suspect(certificate: Certificate, standard: Str, suspects: Set<Text>) -> Bool {
-  certificate.references.any(it => it.standard == standard or suspects.has(it.certificate))
+  certificate.references.any(it => suspects.has(it.certificate)) or match certificate.amends() {
+    some(original) => suspects.has(original)
+    none => certificate.references.any(it => it.standard == standard)
+  }
 }
 
 // Whether these are all of the certificate's flags as they're stored, each once, oldest first.

@@ -4,6 +4,7 @@ import json { Json }
 import time { Date }
 import server/saved_state { Tx }
 import ./access
+import ./amending
 import ./chain
 import ./records {
   Certificate, Contribution, Measurement, Outside, OwnStandard, Reference, Role, Subject, Unit,
@@ -75,11 +76,15 @@ spec fn is_as_drafted(certificate: Certificate, draft: Draft) -> Bool {
   }
 }
 
-// Whether these are the standards that the draft names, as they stand now.
+// Whether these are the standards that the draft names: as they stand now for new work, and as its
+// original had them for an amendment.
 spec fn are_as_named(state: State, references: [Reference], draft: Draft) -> Bool {
-  references.size == draft.standards.size and every at, reference in references {
-    reference.standard == draft.standards[at] and is_current(state, reference, draft.unit)
-  }
+  amending.are_to(references, draft.standards)
+    and if draft.corrects is some(original) and not draft.measured_again {
+      amending.may_amend(state, original, references, draft.unit)
+    } else {
+      references.all(it => is_current(state, it, draft.unit))
+    }
 }
 
 // Whether the subject is on the register, and the certificate is in date or is a fit correction.
@@ -149,7 +154,7 @@ pub fn issue(edit state: State, edit tx: Tx, draft: Draft) -> (Text, Certificate
 
   access.permit(tx.role, :issue)
   if draft.measured_again and draft.corrects is none { fail Refusal { reason: :not_a_correction } }
-  references = draft.standards.map(id => reference_to(state, id, draft.unit))
+  references = references_for(state, draft)
   chain.check(state, references, draft.subject, time.date(tx.now))
 
   parts = draft.contributions.map(it => it.uncertainty) + references.map(it => it.uncertainty)
@@ -169,6 +174,17 @@ pub fn issue(edit state: State, edit tx: Tx, draft: Draft) -> (Text, Certificate
   }
 
   (save(edit state, edit tx, certificate), certificate)
+}
+
+fn references_for(state: State, draft: Draft) -> List<Reference> {
+  if draft.corrects is some(original) and not draft.measured_again {
+    // If it's the wrong certificate to correct, its standards and flags are beside the point.
+    check_subject(state, draft.subject)
+    check_correction(state, draft.subject, is_outside: false, original)
+    amending.references_for(state, original, draft.standards, draft.unit)
+  } else {
+    draft.standards.map(id => reference_to(state, id, draft.unit))
+  }
 }
 
 fn reference_to(state: State, id: Str, unit: Unit) -> Reference {
@@ -270,7 +286,7 @@ pub fn record_outside(
 fn save(edit state: State, edit tx: Tx, certificate: Certificate) -> Text {
   check_subject(state, certificate.subject)
   if certificate.corrects is some(original) {
-    check_correction(state, certificate, original)
+    check_correction(state, certificate.subject, certificate.outside is not none, original)
   } else if certificate.valid_until < time.date(tx.now) {
     // A correction may have a past date, since its original may have expired, or should have.
     fail Refusal { reason: :already_expired }
@@ -302,11 +318,11 @@ fn check_subject(state: State, subject: Subject) {
 }
 
 // A certificate has at most one correction, so there's never doubt about which figures stand.
-fn check_correction(state: State, correction: Certificate, id: Str) {
+fn check_correction(state: State, subject: Subject, is_outside: Bool, id: Str) {
   original = state.certificates.get(id) else fail Refusal { reason: :unknown_original, about: id }
-  if original.subject.id() != correction.subject.id()
-      or (original.subject is :standard(_)) != (correction.subject is :standard(_))
-      or (original.outside is none) != (correction.outside is none) {
+  if original.subject.id() != subject.id()
+      or (original.subject is :standard(_)) != (subject is :standard(_))
+      or (original.outside is not none) != is_outside {
     fail Refusal { reason: :wrong_original, about: id }
   }
 

@@ -1,19 +1,24 @@
 // What `State.rules` has proved of every route, beyond the rules that it also checks as the server
 // runs. None of this is built into the program.
 import time { Date }
+import ./amending
 import ./chain
 import ./flagging
 import ./issuing
 import ./state { State }
 
-// Each new certificate states its doubt, takes its standards' current figures and has a sound
-// chain.
+// Each new certificate states its doubt and has a sound chain. New work takes its standards'
+// current figures, and an amendment takes its original's, as they've been corrected.
 internal spec fn issues_soundly(before: State, after: State, today: Date) -> Bool {
   every id: Text {
     if before.certificates.row(id) is none and after.certificates.row(id) is some(certificate) {
       issuing.states_its_doubt(certificate)
-        and certificate.references.all(it => issuing.is_current(before, it, certificate.unit))
         and chain.is_sound_chain(before, certificate.references, certificate.subject, today)
+        and if certificate.measured_again == false and certificate.corrects is some(original) {
+          amending.may_amend(before, original, certificate.references, certificate.unit)
+        } else {
+          certificate.references.all(it => issuing.is_current(before, it, certificate.unit))
+        }
     }
   }
 }
@@ -51,12 +56,12 @@ internal spec fn amendments_escape_no_flag(before: State, after: State) -> Bool 
   }
 }
 
-// Whether each of these certificates cites the next, which is an earlier one.
+// Whether each of these certificates cites or amends the next, which is an earlier one.
 spec fn leads_up(state: State, path: [Text]) -> Bool {
   every at in 1..path.size {
     path[at] < path[at - 1]
       and state.certificates.row(path[at - 1]) is some(link)
-      and link.references.any(it => it.certificate == path[at])
+      and (link.references.any(it => it.certificate == path[at]) or link.amends() == path[at])
   }
 }
 
@@ -71,6 +76,7 @@ pub proof fn flags_reach_any_depth(
   require flagging.has_flagged_exactly(state, check, standard, since)
   require path.size > 0, leads_up(state, path), path[path.size - 1] > since
   require state.certificates.row(path[path.size - 1]) is some(top)
+    and top.amends() is none
     and top.references.any(it => it.standard == standard)
   claim flagging.has_flag(state, path[0], check)
 
@@ -102,7 +108,7 @@ spec fn has_sound_current_certificates(state: State) -> Bool {
 spec fn has_every_original(state: State) -> Bool {
   every id: Text {
     if state.certificates.row(id)?.corrects is some(original) {
-      state.certificates.row(original) is not none
+      original < id and state.certificates.row(original) is not none
     }
   }
 }

@@ -83,6 +83,9 @@ internal spec fn State.is_corrected_by(self, original: Str, correction: Text?) -
 
 internal fn State.correction_of(self, original: Str) -> Text? {
   claim @is_corrected_by(original, result)
+  claim every id: Text {
+    if @certificates.row(id)?.corrects == original { result == id }
+  }
 
   (id, _) = try @certificates.find(it => it.corrects, original)
   id
@@ -196,10 +199,11 @@ pub State is saved_state.Stored {
     // Flagging relies on this, and it also means that no chain of certificates is a loop.
     cites_earlier = certificates.all_changes(before.certificates, (id, _, row) => {
       certificate = row else return true
+      if certificate.corrects is some(original) and original >= id { return false }
       certificate.references.all(it => it.certificate < id and certificates.has(it.certificate))
     })
 
-    tx.guard_rule("a certificate only cites earlier ones", cites_earlier)
+    tx.guard_rule("a certificate only cites or corrects earlier ones", cites_earlier)
 
     corrects_its_like = certificates.all_changes(before.certificates, (_, _, row) => {
       correction = row else return true
@@ -281,7 +285,10 @@ pub State is saved_state.Stored {
 
     // The rest is proved of every route, and is never run.
     if not tx.skips_proof {
-      proved require if promises.is_consistent(before) { promises.is_consistent(after) }
+      proved require if promises.is_consistent(before) and cites_earlier {
+        promises.is_consistent(after)
+      }
+
       proved require promises.issues_soundly(before, after, time.date(tx.now))
       proved require if promises.is_consistent(before) { promises.flags_exactly(before, after) }
       proved require if promises.is_consistent(before) {
