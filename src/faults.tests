@@ -2,8 +2,8 @@
 import tasks
 import server/scenarios { Reply }
 import ./scenes {
-  Job, Lab, certified_standard, is_flagged, manager, of_customer, record_check, reread, review_flag,
-  with_server,
+  Bench, Job, Lab, certified_standard, is_flagged, manager, of_customer, record_check, reread,
+  review_flag, with_server,
 }
 
 with scenarios
@@ -21,6 +21,17 @@ test "work that races a failed check is either refused or flagged" {
     for reply in [replies[0], replies[2], replies[3]] {
       expect reply.status() == 409 or is_flagged(reply)
     }
+  })
+}
+
+test "an amendment that races its original's flag is either refused or flagged" {
+  with_server(() => {
+    Bench { lab, b, x, x_job, .. } = Bench()
+    replies = simulate(only: [], () => tasks.map_index(2, i => {
+      if i == 0 { lab.amend(x, x_job) } else { record_check(b, "failed") }
+    }))
+
+    expect replies[0].status() == 409 or is_flagged(replies[0])
   })
 }
 
