@@ -153,6 +153,11 @@ pub fn record_check(standard: Str, outcome: Str) -> Reply {
   reply
 }
 
+pub fn withdraw(standard: Str, check: Str, outcome: Str = "failed") -> Reply {
+  body = json.object().put("outcome", outcome).put("withdraws", check).finish()
+  manager().post("/standards/{standard}/checks", body)
+}
+
 data OpenFlag is Json { certificate: Text, check: Text }
 
 // The certificates that a check has just flagged, oldest first.
