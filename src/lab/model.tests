@@ -5,8 +5,8 @@ import random
 import time
 import server/scenarios { Reply, TestClient, day, kill, move_clock, start }
 import ../scenes {
-  Admitted, Job, add_standard, admit, correct_outside, manager, of_customer, of_standard,
-  outside_body, record_check, record_outside, review_flag, with_server,
+  Admitted, Job, add_standard, admit, correct_outside, expect_refusal, manager, of_customer,
+  of_standard, outside_body, record_check, record_outside, review_flag, with_server, withdraw,
 }
 import ./records { Contribution }
 
@@ -36,7 +36,7 @@ fn Sheet.amended(self) -> Int? {
 // A true reason to refuse a certificate, with the id of what's at fault.
 data Objection { status: Int, code: Text, about: Text? }
 
-data Checked { id: Text, standard: Int, at: Int, passed: Bool }
+data Checked { id: Text, standard: Int, at: Int, passed: Bool, withdraws: Text? }
 data Doubt { sheet: Int, check: Text, standard: Int, decision: Text? = none }
 
 data Model {
@@ -81,6 +81,11 @@ fn Model.is_flagged(self, sheet: Int) -> Bool {
 
 fn Model.is_in_service(self, standard: Int) -> Bool {
   @checks.last_where(it => it.standard == standard)?.passed != false
+}
+
+fn Model.last_good_check(self, standard: Int) -> Checked? {
+  withdrawn = @checks.filter_map(it => it.withdraws)
+  @checks.last_where(it => it.standard == standard and it.passed and not withdrawn.has(it.id))
 }
 
 // Those to resting work for `owner` on this sheet, or on any that it leads to.
@@ -336,11 +341,32 @@ fn Game.issue(edit self, at: Int, owner: Owner) {
   @settle(job.send(@tom), wanted, used)
 }
 
+// Now and then, a check to withdraw. It's usually the standard's last good one.
+fn Game.pick_withdrawn(edit self, standard: Int, passed: Bool) -> Text? {
+  if @dice.below(if passed { 12 } else { 2 }) != 0 { return none }
+  if @dice.below(4) == 0 { return @dice.choice(@model.checks)?.id }
+  @model.last_good_check(standard)?.id
+}
+
 fn Game.check(edit self, at: Int, standard: Int, passed: Bool) {
-  reply = record_check(@model.standards[standard], if passed { "passed" } else { "failed" })
+  (id, outcome) = (@model.standards[standard], if passed { "passed" } else { "failed" })
+  withdraws = @pick_withdrawn(standard, passed)
+  reply = if withdraws is some(pass) {
+    withdraw(id, pass, outcome)
+  } else {
+    record_check(id, outcome)
+  }
+
+  if withdraws is not none {
+    if passed { return expect_refusal(reply, 422, "not_a_failure") }
+    if withdraws != @model.last_good_check(standard)?.id {
+      return expect_refusal(reply, 409, "not_last_good_check")
+    }
+  }
+
   check = reply.text_at("id")
-  since = @model.checks.last_where(it => it.standard == standard and it.passed)?.at else -1
-  @model.checks.push(Checked { id: check, standard, at, passed })
+  @model.checks.push(Checked { id: check, standard, at, passed, withdraws })
+  since = @model.last_good_check(standard)?.at else -1
   for sheet in 0..@model.sheets.size {
     if not passed and @model.relied_on(sheet, standard, since) {
       @model.doubts.push(Doubt { sheet, check, standard })
@@ -389,7 +415,7 @@ fn Game.compare_as_customer(self, customer: Int) {
 }
 
 data OpenFlag is Json { certificate: Text, check: Text }
-data ShownCheck is Json { id: Text, outcome: Text }
+data ShownCheck is Json { id: Text, outcome: Text, withdraws: Text? }
 data Standing is Json { certificate: Text?, last_good_check: Text?, is_in_service: Bool }
 
 fn Game.compare_as_staff(self, reader: TestClient) {
@@ -406,11 +432,12 @@ fn Game.compare_as_staff(self, reader: TestClient) {
     expect read_list<ShownCheck>(reader, "/standards/{id}/checks?") == checks.map(it => ShownCheck {
       id: it.id,
       outcome: if it.passed { "passed" } else { "failed" },
+      withdraws: it.withdraws,
     })
 
     expect json.decode<Standing>(reader.get("/standards/{id}").body) == Standing {
       certificate: @model.id_of(@model.current(n)),
-      last_good_check: checks.last_where(it => it.passed)?.id,
+      last_good_check: @model.last_good_check(n)?.id,
       is_in_service: @model.is_in_service(n),
     }
   }
