@@ -19,9 +19,6 @@
    We take that for a correction and not a later calibration, so the amendment cites it. Its
    uncertainty may then be lower than its original's, and a failure in either chain flags it. The
    alternative is to refuse it with `corrected_chain`, so that the lab measures the instrument again.
-6. **Can a check be taken back?** We assume not. If a manager records `passed` by mistake, and then
-   `failed`, none of the work before the mistake is flagged, and there's no other way to flag it.
-   The alternative is to let a failure name the good check that it withdraws.
 7. **Can a certificate be withdrawn?** We assume not. One that's issued to the wrong customer stays
    readable by them for good, and a correction can't move it. The alternative is to let the manager
    withdraw it, which would hide it from that customer.
@@ -36,7 +33,8 @@
 1. A certificate never understates its doubt. Its uncertainty is the root of the sum of the squares
    of the technician's contributions and of each standard's own uncertainty.
 2. When a standard fails a check, every certificate that relied on it since its last good check is
-   flagged, however many standards lie between, and no other is.
+   flagged, however many standards lie between, and no other is. A pass that's been withdrawn never
+   counts as a good check again.
 3. Nobody issues a certificate, amendments included, on a chain that's expired, flagged or circular.
 4. An issued certificate never changes or disappears, and nor does a check.
 5. A flag stays until the quality manager reviews it, and the review is kept for good.
@@ -49,7 +47,7 @@
 
 - A standard that fails a check can't be used for new work until it passes one. A new
   certificate for it doesn't put it back in service, and doesn't count as a good check.
-- If a standard has never passed a check, a failure flags all the work that ever relied on it.
+- If a standard has no good check, a failure flags all the work that ever relied on it.
 - A failure doesn't flag the standard's own certificate.
 - A good check lifts no flag, and clearing a standard's flag doesn't clear those further down.
 - Each failed check raises its own flags, even on work that was cleared after an earlier failure.

@@ -17,7 +17,7 @@ pub fn add_routes(edit router: http.Router<Text>) {
   })
 }
 
-data CheckView is Json {
+data CheckView {
   id: Text,
   standard: Text,
   outcome: Outcome,
@@ -25,22 +25,26 @@ data CheckView is Json {
   checked_at: Moment,
   checked_by: Text,
   certificates_flagged: Int,
+  withdraws: Text?,
 }
 
+CheckView is Json { writes_null = true }
+
 fn view(id: Str, check: Check) -> CheckView {
-  Check { standard, outcome, note, checked_at, checked_by, certificates_flagged } = check
-  CheckView { id, standard, outcome, note, checked_at, checked_by, certificates_flagged }
+  Check { standard, outcome, note, checked_at, checked_by, certificates_flagged, withdraws } = check
+  CheckView { id, standard, outcome, note, checked_at, checked_by, certificates_flagged, withdraws }
 }
 
 fn list(caller: Staff<Text>, request: Request, id: Str, paging: Paging) -> Listing<CheckView> {
   database.read(request, state => listing(checking.history(state, caller, id, paging), view))
 }
 
-data NewCheck is Json { outcome: Outcome, note: Note = "" }
+data NewCheck is Json { outcome: Outcome, note: Note = "", withdraws: Text? }
 
 fn record(caller: Staff<Text>, request: Request, id: Str, new: NewCheck) -> Response {
   database.write(request, caller, (state, tx) => {
-    (check_id, check) = checking.record(edit state, edit tx, id, new.outcome, new.note)
+    (check_id, check) =
+      checking.record(edit state, edit tx, id, new.outcome, new.note, new.withdraws)
     Created(view(check_id, check)).respond()
   })
 }

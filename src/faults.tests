@@ -3,7 +3,7 @@ import tasks
 import server/scenarios { Reply }
 import ./scenes {
   Bench, Job, Lab, certified_standard, is_flagged, manager, of_customer, record_check, reread,
-  review_flag, with_server,
+  review_flag, with_server, withdraw,
 }
 
 with scenarios
@@ -63,6 +63,16 @@ test "of two corrections at once, or two reviews, only one is kept" {
     }))
 
     expect statuses[..2].sorted() == [201, 409] and statuses[2..].sorted() == [201, 409]
+  })
+}
+
+test "of two failures that withdraw the same pass at once, only one is kept" {
+  with_server(() => {
+    Bench { a, p1, .. } = Bench()
+    p2 = record_check(a, "passed").text_at("id")
+    statuses = simulate(only: [], () => tasks.map_index(2, _ => withdraw(a, p2).status()))
+    expect statuses.sorted() == [201, 409]
+    expect manager().get("/standards/{a}").text_at("last_good_check") == p1
   })
 }
 

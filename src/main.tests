@@ -7,7 +7,7 @@ import server/two_worlds
 import ./lab/records { Instrument }
 import ./scenes {
   Job, Lab, admit, certificate_of, correct_outside, certified_standard, manager, of_customer,
-  record_check, review_flag, with_server,
+  record_check, review_flag, with_server, withdraw,
 }
 
 // A customer with a corrected certificate, a flag that's been reviewed and one that's open.
@@ -24,8 +24,10 @@ fn set_up_customer(name: Str) -> Customer {
   }
 
   original = job.send(lab.tom).text_at("id")
-  expect Job { ..job, corrects: original }.send(lab.tom).status() == 201
-  check = record_check(primary, "failed").text_at("id")
+  amendment = lab.amend(original, job).text_at("id")
+  expect lab.measure_again(amendment, Job { ..job, standards: job.standards + [primary] }).status()
+    == 201
+  check = withdraw(primary, record_check(primary, "passed").text_at("id")).text_at("id")
   expect review_flag(original, check, "cleared").status() == 201
 
   Customer {

@@ -9,15 +9,19 @@ import ./flagging
 import ./records { Check, Flag, Note, Outcome, Role }
 import ./state { State }
 
-// Returns the new check and its id.
+// Returns the new check and its id. A failure may withdraw the standard's last good check.
 pub fn record(
   edit state: State,
   edit tx: Tx,
   standard_id: Str,
   outcome: Outcome,
   note: Note,
+  withdraws: Text?,
 ) -> (Text, Check) {
-  claim succeeds == (old tx.role == Role.manager.level and (old state).standards.has(standard_id))
+  claim succeeds
+    == (old tx.role == Role.manager.level
+      and (old state).standards.row(standard_id) is some(before)
+      and (withdraws is none or (outcome is :failed and withdraws == before.last_good_check)))
 
   // It saves one check, which says what the manager said.
   claim if succeeds {
@@ -30,6 +34,7 @@ pub fn record(
     check.standard == standard_id
       and check.outcome == outcome
       and check.note == note
+      and check.withdraws == withdraws
       and check.checked_at == old tx.now
       and check.checked_by == old tx.user_id
   }
@@ -43,13 +48,13 @@ pub fn record(
 
   // A new id has no flags yet. promises.stet proves that, from the rows that routes can save.
   claim if succeeds and flagging.has_flagged_nothing(old state, result.0) {
-    (old state).standards.row(standard_id) is some(before) and match outcome {
+    state.standards.row(standard_id) is some(after) and match outcome {
       :passed => flagging.has_flagged_nothing(state, result.0)
       :failed => flagging.has_flagged_exactly(
         state,
         result.0,
         standard_id,
-        before.last_good_check else standard_id,
+        after.last_good_check else standard_id,
       )
     }
   }
@@ -57,16 +62,27 @@ pub fn record(
   claim if succeeds {
     state.standards.row(standard_id) is some(after)
       and after.is_in_service == (outcome is :passed)
-      and after.last_good_check
-        == if outcome is :passed {
-          some(result.0)
-        } else {
-          (old state).standards.row(standard_id)?.last_good_check
-        }
+      and after.last_good_check == match (outcome, withdraws) {
+        (:passed, _) => some(result.0)
+        (:failed, none) => (old state).standards.row(standard_id)?.last_good_check
+        (:failed, some(pass)) => (old state).good_check_before(standard_id, pass)
+      }
   }
 
   access.permit(tx.role, :record_check)
   var standard = error.found(state.standards.get(standard_id))
+  if withdraws is some(pass) {
+    if outcome is :passed {
+      fail error.new(422, "Only a failed check can withdraw another.", code: "not_a_failure")
+    }
+
+    if pass != standard.last_good_check {
+      fail error.conflict("That isn't the standard's last good check.", code: "not_last_good_check")
+    }
+
+    standard.last_good_check = state.good_check_before(standard_id, pass)
+  }
+
   id = tx.new_id()
   var certificates_flagged = 0
   match outcome {
@@ -77,7 +93,7 @@ pub fn record(
     :failed => {
       standard.is_in_service = false
 
-      // If it has never passed, all that came after its own registration is in doubt.
+      // If it has no good check, all that came after its own registration is in doubt.
       since = standard.last_good_check else standard_id
       flag = Flag { standard: standard_id, raised_at: tx.now }
       certificates_flagged = flagging.raise(edit state, id, since, flag)
@@ -91,6 +107,7 @@ pub fn record(
     checked_at: tx.now,
     checked_by: tx.user_id,
     certificates_flagged,
+    withdraws,
   }
 
   state.standards.put(standard_id, standard)

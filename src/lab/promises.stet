@@ -29,7 +29,7 @@ internal spec fn flags_exactly(before: State, after: State) -> Bool {
     if before.checks.row(id) is none
         and after.checks.row(id) is some(check)
         and check.outcome is :failed {
-      since = before.standards.row(check.standard)?.last_good_check else check.standard
+      since = after.standards.row(check.standard)?.last_good_check else check.standard
       flagging.has_flagged_exactly(after, id, check.standard, since)
     }
   }

@@ -18,9 +18,9 @@ pub data Person { name: Name, role: Role, token_hash: Text? } where role is not 
 // One of the lab's reference standards.
 pub data Standard {
   name: Name,
-  certificate: Text? = none,  // the one that new work relies on
-  last_good_check: Text? = none,
-  is_in_service: Bool = true,  // false from a failed check until a good one
+  certificate: Text? = none,      // the one that new work relies on
+  last_good_check: Text? = none,  // the latest pass that isn't withdrawn
+  is_in_service: Bool = true,     // false from a failed check until a good one
 }
 
 // Units are compared exactly as they're spelled, and are never converted.
@@ -86,6 +86,7 @@ pub data Check {
   checked_at: Moment,
   checked_by: Text,
   certificates_flagged: Int,
+  withdraws: Text? = none,  // a pass that this failure says was a mistake
 }
 
 // Whether the certificate turned out to be sound, or really was affected.

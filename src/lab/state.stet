@@ -25,10 +25,13 @@ pub CertificateIndexes is store.Indexes<Text, Certificate> {
   }
 }
 
-pub data CheckIndexes { standard: store.Index<Text> }
+pub data CheckIndexes { standard: store.Index<Text>, withdraws: store.Index<Text> }
 
 pub CheckIndexes is store.Indexes<Text, Check> {
-  fn add_keys(edit self, _id: Text, check: Check) { @standard.add(check.standard) }
+  fn add_keys(edit self, _id: Text, check: Check) {
+    @standard.add(check.standard)
+    if check.withdraws is some(pass) { @withdraws.add_unique(pass) }
+  }
 }
 
 // The flags that await review, by certificate.
@@ -89,6 +92,33 @@ internal fn State.correction_of(self, original: Str) -> Text? {
 
   (id, _) = try @certificates.find(it => it.corrects, original)
   id
+}
+
+// Whether this is a check that the standard passed, and that no other withdraws.
+internal spec fn State.is_good_check(self, standard: Str, id: Str) -> Bool {
+  @checks.row(id) is some(check)
+    and check.standard == standard
+    and check.outcome is :passed
+    and every other: Text { @checks.row(other)?.withdraws != id }
+}
+
+// The standard's latest good check before this one.
+internal fn State.good_check_before(self, standard: Str, check: Str) -> Text? {
+  claim if result is some(id) { id < check and @is_good_check(standard, id) }
+  claim every other: Text {
+    if other < check and @is_good_check(standard, other) { result is some(id) and other <= id }
+  }
+
+  for row in @checks.all_with_key(it => it.standard, standard).before(check).reversed() {
+    invariant every other: Text {
+      if other < check and @is_good_check(standard, other) { _rest.rows_left().has(other) }
+    }
+
+    is_withdrawn = @checks.find(it => it.withdraws, row.key()) is not none
+    if row.value().outcome is :passed and not is_withdrawn { return row.key() }
+  }
+
+  none
 }
 
 // Whether each row that's new to the table sorts after every standard, certificate and check that
@@ -159,11 +189,15 @@ pub State is saved_state.Stored {
     check_sets_standing = checks.all_changes(before.checks, (id, _, row) => {
       check = row else return true
       standard = standards.get(check.standard) else return false
-      match check.outcome {
-        :passed => standard.is_in_service and standard.last_good_check == id
-        :failed => not standard.is_in_service
-          and standard.last_good_check == before.standards.get(check.standard)?.last_good_check
-      }
+      was = before.standards.get(check.standard)?.last_good_check
+      standard.is_in_service == (check.outcome is :passed)
+        and match (check.outcome, check.withdraws) {
+          (:passed, none) => standard.last_good_check == id
+          (:passed, some(_)) => false
+          (:failed, none) => standard.last_good_check == was
+          (:failed, some(pass)) => pass == was
+            and standard.last_good_check == before.good_check_before(check.standard, pass)
+        }
     })
 
     kept_check_sets_standing =

@@ -139,6 +139,25 @@ test "a standard stands as its new check says" {
     == (standard == if outcome is :passed { passed_block } else { failed_block })
 }
 
+test "only a failure withdraws a pass, and its standard goes back to the good check before" {
+  var before = State {}
+  before.standards.put("s", Standard { ..block, last_good_check: "k4" })
+  for id in ["k1", "k2", "k4"] { before.checks.put(id, Check { ..failure, outcome: :passed }) }
+  before.checks.put("k3", Check { ..failure, withdraws: "k2" })
+
+  (outcome, pass) = (each(Outcome.all), each("k1", "k4"))
+  last_good_check: Text? = each(none, "k1", "k2", "k3", "k4", new_id)
+  expect (outcome is :failed and pass == "k4" and last_good_check == "k1")
+    == is_allowed_after(before, :manager, state => {
+      state.checks.put(new_id, Check { ..failure, outcome, withdraws: pass })
+      state.standards.put("s", Standard {
+        ..block,
+        last_good_check,
+        is_in_service: outcome is :passed,
+      })
+    })
+}
+
 test "a check is of a standard that exists" {
   stray = Check { ..failure, standard: "unknown" }
   expect not is_allowed(:manager, state => state.checks.put(new_id, stray))
