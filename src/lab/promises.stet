@@ -90,6 +90,8 @@ internal spec fn is_consistent(state: State) -> Bool {
   has_sound_current_certificates(state)
     and has_every_original(state)
     and has_every_flags_check(state)
+    and has_true_last_good_checks(state)
+    and has_every_withdrawn_check(state)
 }
 
 pub proof fn a_new_lab_is_consistent() { claim is_consistent(State {}) }
@@ -110,6 +112,25 @@ spec fn has_every_original(state: State) -> Bool {
     if state.certificates.row(id)?.corrects is some(original) {
       original < id and state.certificates.row(original) is not none
     }
+  }
+}
+
+// A failure looks back to its standard's latest pass that isn't withdrawn, and no further.
+spec fn has_true_last_good_checks(state: State) -> Bool {
+  every id: Text {
+    if state.standards.row(id)?.last_good_check is some(last) { state.is_good_check(id, last) }
+  }
+    and every id: Text, check: Text {
+      if state.is_good_check(id, check) {
+        state.standards.row(id)?.last_good_check is some(last) and check <= last
+      }
+    }
+}
+
+// This is why a new pass isn't already withdrawn.
+spec fn has_every_withdrawn_check(state: State) -> Bool {
+  every id: Text {
+    if state.checks.row(id)?.withdraws is some(pass) { state.checks.row(pass) is not none }
   }
 }
 

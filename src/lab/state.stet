@@ -121,19 +121,15 @@ internal fn State.good_check_before(self, standard: Str, check: Str) -> Text? {
   none
 }
 
-// Whether each row that's new to the table sorts after every standard, certificate and check that
-// was saved before.
-fn adds_only_later_ids<Row: Copy + Owned + Equal, By: store.Indexes<Text, Row>>(
+// It's "" if the table is empty.
+fn last_id<Row: Copy + Owned, By: store.Indexes<Text, Row>>(
   rows: store.Table<Text, Row, store.InMemory, By>,
-  old_rows: store.Table<Text, Row, store.InMemory, By>,
-  before: State,
-) -> Bool {
-  rows.all_changes(old_rows, (id, old_row, _) => {
-    if old_row is not none { return true }
-    before.standards.all().from(id).first() is none
-      and before.certificates.all().from(id).first() is none
-      and before.checks.all().from(id).first() is none
-  })
+) -> Text {
+  claim every id: Text {
+    if rows.row(id) is not none { id <= result }
+  }
+
+  rows.all().reversed().limit(1).keys().first() else ""
 }
 
 pub State is saved_state.Stored {
@@ -221,9 +217,17 @@ pub State is saved_state.Stored {
     proved require kept_issuer_is_allowed
 
     // Flagging tells which work came after a good check by comparing their ids.
-    ids_are_in_order = adds_only_later_ids(standards, before.standards, before)
-      and adds_only_later_ids(certificates, before.certificates, before)
-      and adds_only_later_ids(checks, before.checks, before)
+    newest =
+      max(last_id(before.standards), max(last_id(before.certificates), last_id(before.checks)))
+    ids_are_in_order = standards.all_changes(
+      before.standards,
+      (id, was, _) => was is not none or id > newest,
+    )
+      and certificates.all_changes(
+        before.certificates,
+        (id, was, _) => was is not none or id > newest,
+      )
+      and checks.all_changes(before.checks, (id, was, _) => was is not none or id > newest)
 
     tx.guard_rule(
       "a new standard, certificate or check sorts after all earlier ones",
@@ -317,9 +321,10 @@ pub State is saved_state.Stored {
       tx.keeps_rule("a flag is only raised as its standard fails a check", failure_raises_flags)
     proved require kept_failure_raises_flags
 
-    // The rest is proved of every route, and is never run.
+    // The rest is proved of every route, and is never run. It can rest on the two guards on ids,
+    // since a change that breaks one isn't saved.
     if not tx.skips_proof {
-      proved require if promises.is_consistent(before) and cites_earlier {
+      proved require if promises.is_consistent(before) and ids_are_in_order and cites_earlier {
         promises.is_consistent(after)
       }
 
