@@ -1,7 +1,8 @@
 #!/usr/bin/env python3
-"""Tries the built server at size: the largest requests, a deep chain, and one failed check that
-flags everything. It also times a customer's lookups of another's certificates. PROGRAM and PORT
-name the server. Pass a number of certificates to try more."""
+"""Tries the built server at size: the largest requests, an amendment after many corrections, a deep
+chain, and one failed check that withdraws a pass and flags everything. It also times a customer's
+lookups of another's certificates. PROGRAM and PORT name the server. Pass a number of certificates
+to try more."""
 import http.client
 import json
 import os
@@ -13,6 +14,7 @@ from concurrent.futures import ThreadPoolExecutor
 
 CERTIFICATES = int(sys.argv[1]) if len(sys.argv) > 1 else 20_000
 DEPTH = 1_000
+CORRECTIONS = 100
 MANAGER = "the-quality-managers-token"
 per_thread = threading.local()
 
@@ -62,10 +64,21 @@ def figures(measurement="1 um high"):
     return {"measurement": measurement, "unit": "u" * 40, "valid_until": "9999-12-31"}
 
 
+def record_outside(standard, corrects=None):
+    outside = {"lab": longest(200), "number": longest(200), "uncertainty": "1000000", "corrects": corrects}
+    return call(MANAGER, f"/standards/{standard}/outside-certificates", {**figures(longest(4000)), **outside})["id"]
+
+
+def correct_many_times(reference):
+    latest = reference["certificate"]
+    for _ in range(CORRECTIONS):
+        latest = record_outside(reference["standard"], latest)
+    return latest
+
+
 def certified_standard():
     standard = add_standard()
-    outside = {"lab": longest(200), "number": longest(200), "uncertainty": "1000000"}
-    call(MANAGER, f"/standards/{standard}/outside-certificates", {**figures(longest(4000)), **outside})
+    record_outside(standard)
     return standard
 
 
@@ -94,6 +107,16 @@ try:
         assert call(tom, "/certificates", largest)["uncertainty"] == "8000000"
     assert len(list(every_item("/certificates"))) == 250
 
+    # The largest amendment, after each certificate that it cites has been corrected many times.
+    original = call(tom, "/certificates", largest)
+    with ThreadPoolExecutor(16) as pool:
+        corrected = list(pool.map(correct_many_times, original["standards"]))
+    per_thread.connection = None  # It may have been idle for too long.
+    began = time.monotonic()
+    amendment = call(tom, "/certificates", {**largest, "corrects": original["id"]})
+    print(f"amended past {50 * CORRECTIONS} corrections in {time.monotonic() - began:.2f} s")
+    assert [reference["certificate"] for reference in amendment["standards"]] == corrected
+
     # A deep chain, with much work on its first link.
     chain = [certified_standard()]
     for _ in range(DEPTH):
@@ -116,10 +139,13 @@ try:
     print(f"Bo waited {for_ann * 1000:.2f} ms for Ann's id, and {for_nobody * 1000:.2f} ms for nobody's")
     assert for_ann < 2 * for_nobody
 
+    checks = f"/standards/{chain[0]}/checks"
+    mistake = call(MANAGER, checks, {"outcome": "passed"})["id"]
+    call(tom, "/certificates", {**job(gauge, [chain[-1]]), "corrects": distant["id"]})
     began = time.monotonic()
-    failure = call(MANAGER, f"/standards/{chain[0]}/checks", {"outcome": "failed", "note": longest(2000)})
+    failure = call(MANAGER, checks, {"outcome": "failed", "note": longest(2000), "withdraws": mistake})
     print(f"flagged {failure['certificates_flagged']} certificates in {time.monotonic() - began:.2f} s")
-    assert failure["certificates_flagged"] == DEPTH + 1 + CERTIFICATES
+    assert failure["certificates_flagged"] == DEPTH + 2 + CERTIFICATES
 
     # The flags are really on the disk.
     server.kill()
