@@ -2,31 +2,13 @@
 
 ## Open questions about the spec
 
-1. **When does a certificate rely on a standard further up its chain?** We take the moment that the
-   standard was used. Say B was calibrated against A, then A passed a check, then a customer's gauge
-   was calibrated against B, and then A failed. Nothing is flagged, since A was good when B was
-   compared with it, and B can still be used.
-2. **Can work be entered late?** We assume not. A certificate or a check counts from when it's
-   recorded, and can't be backdated. A good check that's typed in a day late also vouches for that
-   day's work.
-3. **How far up does expiry reach?** All the way. If the certificate of A that B was calibrated on
-   has expired, B can't be used until it's calibrated again, even if A has a newer certificate. Some
-   labs only ask that A was in date when B was calibrated.
-4. **What does correcting a standard's certificate do to those built on it?** They keep their
-   figures and aren't flagged. But no new work is issued on a chain that holds a corrected
-   certificate, since its figures are known to be wrong. The spec doesn't list this refusal.
-5. **What does an amendment cite if its standard's certificate was corrected by measuring again?**
+1. **What does an amendment cite if its standard's certificate was corrected by measuring again?**
    We take that for a correction and not a later calibration, so the amendment cites it. Its
    uncertainty may then be lower than its original's, and a failure in either chain flags it. The
    alternative is to refuse it with `corrected_chain`, so that the lab measures the instrument again.
-7. **Can a certificate be withdrawn?** We assume not. One that's issued to the wrong customer stays
-   readable by them for good, and a correction can't move it. The alternative is to let the manager
-   withdraw it, which would hide it from that customer.
-8. **What should happen when a failure has more flags than memory can take?** The check is refused
-   whole, so the standard stays in service until the manager sends it again with more memory
-   (README.md, "Large failures"). A 128 MB server holds over 300,000 small certificates, but can't
-   flag 80,000 at once. The alternative is to save the check first and flag in batches, with all
-   issuing stopped until that's done. Customers would then see some flags late.
+2. **May an amendment move `valid_until`?** We assume so, since a date can be mistyped. So a
+   technician can renew a certificate without measuring, even an expired one, for as long as the
+   chain that it cites is sound. The alternative is to refuse a later date than the original's.
 
 ## Rules that must always hold
 
@@ -44,6 +26,18 @@
    that later flags the original flags it too.
 
 ## Other rules
+
+The owner has settled these:
+
+- Reliance dates from when the standard was used. If B was calibrated against A before A's last good
+  check, A's failure flags neither B's certificate nor the work on B since.
+- Work and checks count from when they're recorded, and can't be backdated.
+- Expiry reaches all the way up a chain, even past a standard that has a newer certificate.
+- Correcting a standard's certificate flags nothing, and closes the chains that hold it.
+- A certificate isn't withdrawn, even if it was issued to the wrong customer.
+- A failure is saved whole or refused whole.
+
+The rest are the builder's:
 
 - A standard that fails a check can't be used for new work until it passes one. A new
   certificate for it doesn't put it back in service, and doesn't count as a good check.
