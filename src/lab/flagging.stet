@@ -6,22 +6,29 @@ internal spec fn has_flag(state: State, certificate: Str, check: Str) -> Bool {
   state.flags.row((certificate, check)) is not none
 }
 
-// Whether the check has flagged each certificate after `since` that used the standard, or cites or
-// amends an earlier one that it flagged, and no other. An amendment uses no standard itself. Only
-// one set of certificates fits that.
+// An amendment names its original's standards, but doesn't use them again.
+internal spec fn has_used(certificate: Certificate, standard: Str) -> Bool {
+  certificate.references.any(it => it.standard == standard)
+    and (certificate.corrects is none or certificate.measured_again != false)
+}
+
+// Whether the certificate cites or amends an earlier one that the check has flagged.
+spec fn rests_on_flagged(state: State, id: Str, certificate: Certificate, check: Str) -> Bool {
+  certificate.references.any(it => it.certificate < id and has_flag(state, it.certificate, check))
+    or (certificate.measured_again == false
+      and certificate.corrects is some(original)
+      and original < id
+      and has_flag(state, original, check))
+}
+
+// Whether the check has flagged each certificate after `since` that used the standard or rests on
+// one that it flagged, and no other. Only one set of certificates fits that.
 internal spec fn has_flagged_exactly(state: State, check: Str, standard: Str, since: Str) -> Bool {
   every id: Text {
     has_flag(state, id, check)
       == (id > since
         and state.certificates.row(id) is some(certificate)
-        and (certificate.references.any(
-          it => it.certificate < id and has_flag(state, it.certificate, check)
-        )
-          or if certificate.measured_again == false and certificate.corrects is some(original) {
-            original < id and has_flag(state, original, check)
-          } else {
-            certificate.references.any(it => it.standard == standard)
-          }))
+        and (rests_on_flagged(state, id, certificate, check) or has_used(certificate, standard)))
   }
 }
 
@@ -110,10 +117,12 @@ fn find_suspects(state: State, standard: Str, since: Str) -> Set<Text> {
 }
 
 fn is_suspect(certificate: Certificate, standard: Str, suspects: Set<Text>) -> Bool {
-  certificate.references.any(it => suspects.has(it.certificate)) or match certificate.amends() {
+  is_in_doubt = match certificate.amends() {
     some(original) => suspects.has(original)
     none => certificate.references.any(it => it.standard == standard)
   }
+
+  is_in_doubt or certificate.references.any(it => suspects.has(it.certificate))
 }
 
 // Whether these are all of the certificate's flags as they're stored, each once, oldest first.

@@ -76,8 +76,7 @@ pub proof fn flags_reach_any_depth(
   require flagging.has_flagged_exactly(state, check, standard, since)
   require path.size > 0, leads_up(state, path), path[path.size - 1] > since
   require state.certificates.row(path[path.size - 1]) is some(top)
-    and top.amends() is none
-    and top.references.any(it => it.standard == standard)
+    and flagging.has_used(top, standard)
   claim flagging.has_flag(state, path[0], check)
 
   if path.size > 1 {

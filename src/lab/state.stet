@@ -132,6 +132,15 @@ fn last_id<Row: Copy + Owned, By: store.Indexes<Text, Row>>(
   rows.all().reversed().limit(1).keys().first() else ""
 }
 
+// Whether each row that's new to the table sorts after this id.
+fn adds_only_after<Row: Copy + Owned + Equal, By: store.Indexes<Text, Row>>(
+  last: Str,
+  rows: store.Table<Text, Row, store.InMemory, By>,
+  old_rows: store.Table<Text, Row, store.InMemory, By>,
+) -> Bool {
+  rows.all_changes(old_rows, (id, old_row, _) => old_row is not none or id > last)
+}
+
 pub State is saved_state.Stored {
   // A token may be revoked while a request that used it is still running.
   fn check_caller(self, user: saved_state.AppUser, _now: Moment) {
@@ -217,17 +226,10 @@ pub State is saved_state.Stored {
     proved require kept_issuer_is_allowed
 
     // Flagging tells which work came after a good check by comparing their ids.
-    newest =
-      max(last_id(before.standards), max(last_id(before.certificates), last_id(before.checks)))
-    ids_are_in_order = standards.all_changes(
-      before.standards,
-      (id, was, _) => was is not none or id > newest,
-    )
-      and certificates.all_changes(
-        before.certificates,
-        (id, was, _) => was is not none or id > newest,
-      )
-      and checks.all_changes(before.checks, (id, was, _) => was is not none or id > newest)
+    last = max(last_id(before.standards), max(last_id(before.certificates), last_id(before.checks)))
+    ids_are_in_order = adds_only_after(last, standards, before.standards)
+      and adds_only_after(last, certificates, before.certificates)
+      and adds_only_after(last, checks, before.checks)
 
     tx.guard_rule(
       "a new standard, certificate or check sorts after all earlier ones",
