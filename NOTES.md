@@ -5,7 +5,7 @@
 1. **What does an amendment cite if its standard's certificate was corrected by measuring again?**
    We take that for a correction and not a later calibration, so the amendment cites it. Its
    uncertainty may then be lower than its original's, and a failure in either chain flags it. The
-   alternative is to refuse it with `corrected_chain`, so that the lab measures the instrument again.
+   alternative is to refuse it with `corrected_chain`, so that the lab has to measure again.
 2. **May an amendment move `valid_until`?** We assume so, since a date can be mistyped. So a
    technician can renew a certificate without measuring, even an expired one, for as long as the
    chain that it cites is sound. The alternative is to refuse a later date than the original's.
