@@ -2,13 +2,9 @@
 
 ## Open questions about the spec
 
-1. **What does an amendment cite if its standard's certificate was corrected by measuring again?**
-   We take that for a correction and not a later calibration, so the amendment cites it. Its
-   uncertainty may then be lower than its original's, and a failure in either chain flags it. The
-   alternative is to refuse it with `corrected_chain`, so that the lab has to measure again.
-2. **May an amendment move `valid_until`?** We assume so, since a date can be mistyped. So a
-   technician can renew a certificate without measuring, even an expired one, for as long as the
-   chain that it cites is sound. The alternative is to refuse a later date than the original's.
+1. **May the manager's correction of an outside certificate have a later date than its original?**
+   We assume so. It's a copy of what the other lab wrote, and isn't an amendment. The alternative is
+   to refuse it with `later_date`, so that a mistyped date takes a new outside certificate.
 
 ## Rules that must always hold
 
@@ -20,10 +16,15 @@
 3. Nobody issues a certificate, amendments included, on a chain that's expired, flagged or circular.
 4. An issued certificate never changes or disappears, and nor does a check.
 5. A flag stays until the quality manager reviews it, and the review is kept for good.
-6. A customer reads only their own certificates.
+6. A customer reads only their own certificates, and learns nothing of anyone else's, even from a
+   count.
 7. Only a technician issues a certificate, and only the quality manager records a check.
 8. An amendment never escapes a flag. It's refused while its original is flagged, and every failure
    that later flags the original flags it too.
+9. A recall is closed just when each of its flags is cleared, replaced or acknowledged, and it never
+   reopens.
+10. A bulk review or an acknowledgement changes exactly the flags that it selects, all of them or
+    none, and never overwrites an earlier one.
 
 ## Other rules
 
@@ -36,6 +37,14 @@ The owner has settled these:
 - Correcting a standard's certificate flags nothing, and closes the chains that hold it.
 - A certificate isn't withdrawn, even if it was issued to the wrong customer.
 - A failure is saved whole or refused whole.
+- If a standard's certificate was corrected by measuring again, an amendment cites that correction.
+  Its uncertainty may then be lower than its original's, and a failure in either chain flags it.
+- An amendment mustn't renew a standard without measuring. An amendment of a standard's certificate
+  can't have a later `valid_until` than its original. A customer's may be amended to any date.
+- Each failed check that flagged anything is a recall, and a certificate has a separate status in
+  each recall that flags it. A customer's view of one is worked out from their own certificates.
+- Acknowledging lifts no flag. It never changes, and stays if the certificate is replaced. A flag
+  that's upheld later needs its own.
 
 The rest are the builder's:
 
@@ -59,6 +68,14 @@ The rest are the builder's:
   own shows each standard's name and uncertainty.
 - A customer who lists any other subject gets an empty list, and can't tell from the wait how many
   certificates that subject has.
+- An amendment's date is compared with that of the certificate that it corrects. So once a
+  standard's date has been amended to an earlier one, only measuring again moves it back.
+- A filter, `subject` or `note` that's null counts as not sent, and so does an empty one in a query.
+- A manager's acknowledgement without `subject` or `note` gets 400.
+- A `subject` that has nothing in a recall matches nothing, whether or not it exists.
+- On a recall's routes, a 403 comes before a 404, and doesn't depend on the recall.
+- A recall's list of customers keeps those whose flags are all dealt with, and is in the order that
+  they were added. The lab's own standards aren't on it.
 - A certificate names 1 to 50 different standards, and has up to 100 contributions. Names take up
   to 200 bytes, units 40, measurements 4,000, and notes and reasons 2,000.
 - People and standards are never removed or renamed, and nobody's role changes. A person leaves by
