@@ -32,7 +32,7 @@ pub fn add_standard(name: Str) -> Text {
 
 pub fn outside_body(
   uncertainty: Str = "3",
-  valid_until: Str = "2030-01-01",
+  valid_until: Str = "2099-01-01",
   unit: Str = "um",
 ) -> Text {
   json.object()
@@ -50,7 +50,7 @@ pub fn record_outside(standard: Str, body: Str = outside_body()) -> Reply {
 }
 
 // Returns the id of a new standard, which has an outside certificate.
-pub fn certified_standard(uncertainty: Str = "3", valid_until: Str = "2030-01-01") -> Text {
+pub fn certified_standard(uncertainty: Str = "3", valid_until: Str = "2099-01-01") -> Text {
   id = add_standard("reference")
   expect record_outside(id, outside_body(uncertainty, valid_until)).status() == 201
   id
@@ -77,7 +77,7 @@ pub data Job is Json {
   measurement: Text = "reads 1 um high",
   unit: Text = "um",
   contributions: List<Contribution> = [Contribution { source: "repeatability", uncertainty: 4 }],
-  valid_until: Text = "2030-01-01",
+  valid_until: Text = "2099-01-01",
   corrects: Text? = none,
   measured_again: Bool? = none,
 }

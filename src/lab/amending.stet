@@ -1,5 +1,6 @@
 // An amendment is its original's measurement, written down again. It doesn't use the standards
 // again, so it takes its chain from its original, however those standards stand today.
+import time { Date }
 import ./flagging
 import ./records { Certificate, Reference, Unit }
 import ./refusals { Refusal }
@@ -47,6 +48,14 @@ internal spec fn may_amend(state: State, id: Str, references: [Reference], unit:
 internal spec fn are_to(references: [Reference], standards: [Text]) -> Bool {
   references.size == standards.size
     and every at, reference in references { reference.standard == standards[at] }
+}
+
+// Only measuring renews a standard. A customer's certificate may be amended to any date.
+internal fn check_date(state: State, id: Str, valid_until: Date) {
+  original = state.cited(id)
+  if original.subject is :standard(_) and valid_until > original.valid_until {
+    fail Refusal { reason: :later_date, about: id }
+  }
 }
 
 // What an amendment of the certificate `id` cites, in the order that it names the standards.

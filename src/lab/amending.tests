@@ -131,3 +131,28 @@ test "a correction further up can't close a circle through an amendment" {
     expect_refusal(lab.amend(c1, c_job), 409, "circular_chain")
   })
 }
+
+test "an amendment may move a customer's date later, but only measuring again moves a standard's" {
+  with_server(() => {
+    Bench { lab, b1, x, b_job, x_job, .. } = Bench()
+    expect lab.amend(x, Job { ..x_job, valid_until: "2099-01-02" }).status() == 201
+
+    renewal = Job { ..b_job, valid_until: "2099-01-02" }
+    refused = lab.amend(b1, renewal)
+    expect_refusal(refused, 422, "later_date")
+    expect refused.text_at("about") == b1
+
+    b2 = lab.amend(b1, b_job)
+    expect b2.text_at("valid_until") == "2099-01-01"
+    expect lab.measure_again(b2.text_at("id"), renewal).status() == 201
+  })
+}
+
+test "an amendment can end a standard's certificate early, and another can't bring it back" {
+  with_server(() => {
+    Bench { lab, b, b1, b_job, .. } = Bench()
+    b2 = lab.amend(b1, Job { ..b_job, valid_until: "2027-02-28" }).text_at("id")
+    expect_refusal(lab.amend(b2, b_job), 422, "later_date")
+    expect_refusal(lab.certify([b]), 409, "expired_chain")
+  })
+}

@@ -111,9 +111,19 @@ spec fn may_save(
   }
 }
 
+// Whether it's an amendment that would keep a standard in date for longer than its original does.
+spec fn renews_standard(state: State, draft: Draft) -> Bool {
+  draft.subject is :standard(_)
+    and not draft.measured_again
+    and draft.corrects is some(id)
+    and state.certificates.row(id) is some(original)
+    and draft.valid_until > original.valid_until
+}
+
 spec fn is_sound_work(state: State, draft: Draft, references: [Reference], today: Date) -> Bool {
   (draft.corrects is not none or not draft.measured_again)
     and are_as_named(state, references, draft)
+    and not renews_standard(state, draft)
     and chain.is_sound_chain(state, references, draft.subject, today)
     and uncertainty.fits(
       draft.contributions.map(it => it.uncertainty) + references.map(it => it.uncertainty)
@@ -181,6 +191,7 @@ fn references_for(state: State, draft: Draft) -> List<Reference> {
     // If it's the wrong certificate to correct, its standards and flags are beside the point.
     check_subject(state, draft.subject)
     check_correction(state, draft.subject, is_outside: false, original)
+    amending.check_date(state, original, draft.valid_until)
     amending.references_for(state, original, draft.standards, draft.unit)
   } else {
     draft.standards.map(id => reference_to(state, id, draft.unit))

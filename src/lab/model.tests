@@ -129,6 +129,10 @@ fn Model.objections_to_amending(
     found.push(Objection { status: 409, code: "flagged_chain", about })
   }
 
+  if wanted.owner is :standard(_) and wanted.last_day > @sheets[original].last_day {
+    found.push(Objection { status: 422, code: "later_date", about })
+  }
+
   if used.sorted() != @standards_of(original).sorted() {
     found.push(Objection { status: 422, code: "different_standards", about })
   }
@@ -316,7 +320,13 @@ fn Game.issue(edit self, at: Int, owner: Owner) {
   used = @pick_standards(owner, amended)
   cites = used.filter_map(it => @model.to_cite(it, amended))
   unit = @pick_unit(if cites.first() is some(cited) { @model.sheets[cited].unit } else { "um" })
-  last_day = @pick_last_day()
+  var last_day = @pick_last_day()
+
+  // Most amendments of a standard's certificate would otherwise be refused for their date.
+  if amended is some(original) and owner is :standard(_) and @dice.below(4) != 0 {
+    last_day = min(last_day, @model.sheets[original].last_day)
+  }
+
   own = List.filled_by(@dice.below(3), n => Contribution {
     source: "drift",
     uncertainty: if n == 0 { 4 } else { 0.5 },

@@ -8,6 +8,7 @@ pub table Reason       | status: u16 | message: Str {
   wrong_original       | 422         | "The original is for someone else, or from another lab."
   already_corrected    | 409         | "That certificate has been corrected. Correct its correction."
   different_standards  | 422         | "An amendment has to name its original's standards."
+  later_date           | 422         | "An amendment can't move a standard's valid_until later."
   unit_mismatch        | 422         | "A standard's certificate is in another unit."
   too_large            | 422         | "The combined uncertainty is over 1,000,000,000."
   uncertified_standard | 409         | "A standard has no certificate yet."

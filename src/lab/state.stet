@@ -262,6 +262,15 @@ pub State is saved_state.Stored {
     )
     proved require kept_corrects_its_like
 
+    renews_nothing = certificates.all_changes(before.certificates, (_, _, row) => {
+      amendment = row else return true
+      original = before.certificates.get(amendment.amends() else return true) else return false
+      amendment.subject is :instrument(_) or amendment.valid_until <= original.valid_until
+    })
+
+    kept_renews_nothing = tx.keeps_rule("an amendment never renews a standard", renews_nothing)
+    proved require kept_renews_nothing
+
     // Together, the next two keep each standard on its latest calibration, as it has been
     // corrected.
     current_is_newly_issued = standards.all_changes(before.standards, (id, old_row, new_row) => {

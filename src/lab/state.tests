@@ -224,6 +224,21 @@ test "only an outside certificate for the same standard corrects one" {
     == (subject == of_standard("u") and is_outside)
 }
 
+test "an amendment never renews a standard" {
+  (subject, measured_again) = (each(of_standard("u"), of_customer("ann")), each(true, false))
+  days = each(-1, 0, 1)
+  var before = State {}
+  before.standards.put("u", block)
+  before.certificates.put("c1", certificate_citing([]))
+  original = Certificate { ..certificate_citing(["c1"]), subject }
+  before.certificates.put("c2", original)
+
+  valid_until = original.valid_until.plus_days(days) else panic("it's near 1970")
+  correction = Certificate { ..original, corrects: "c2", measured_again, valid_until }
+  expect is_allowed_after(before, :technician, state => state.certificates.put(new_id, correction))
+    == (measured_again or days < 1 or subject == of_customer("ann"))
+}
+
 test "a standard is on its latest calibration, as it has been corrected" {
   corrects: Text? = each(none, "u1", "u2")
   current: Text? = each(none, "u1", "u2", new_id)
