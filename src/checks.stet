@@ -7,14 +7,17 @@ import ./lab/records { Check, Note, Outcome }
 import ./lab/state { database }
 import ./paging { Listing, Paging, listing }
 
+// A failure may flag all of the lab's work, so the routes that raise or go through its flags get
+// far more time and memory than others.
+pub const failure_limits: http.Options = http.Options {
+  cpu: 60s,
+  time_limit: 120s,
+  memory: 8 << 30,
+}
+
 pub fn add_routes(edit router: http.Router<Text>) {
   router.read("GET /standards/:id/checks", list)
-
-  // A failure may flag all of the lab's work, so it gets far more time and memory than other
-  // writes.
-  router.with(http.Options { cpu: 60s, time_limit: 120s, memory: 8 << 30 }, group => {
-    group.write("POST /standards/:id/checks", record)
-  })
+  router.with(failure_limits, group => group.write("POST /standards/:id/checks", record))
 }
 
 data CheckView {

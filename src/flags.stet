@@ -2,8 +2,8 @@
 import json { Json }
 import server/http { Created, Reply, Request, Response, Staff }
 import server/verbs { Verbs }
-import ./lab/records { Decision, Justification, Subject }
-import ./lab/reviewing { FlagKey, Unreviewed }
+import ./lab/records { Decision, FlagKey, Justification, Subject }
+import ./lab/reviewing { Unreviewed }
 import ./lab/state { database }
 import ./paging { Listing, Paging, listing }
 import ./views

@@ -16,6 +16,7 @@ import ./flags
 import ./lab/records { Role }
 import ./lab/state { database, store_options }
 import ./people
+import ./recalls
 import ./standards
 
 fn add_routes(edit router: http.Router<Text>) {
@@ -24,6 +25,7 @@ fn add_routes(edit router: http.Router<Text>) {
   certificates.add_routes(edit router)
   checks.add_routes(edit router)
   flags.add_routes(edit router)
+  recalls.add_routes(edit router)
   router.health("/healthz", () => true)
 }
 

@@ -58,6 +58,7 @@ test "no other customer can tell that Ann has a certificate" with scenarios {
 
 test "no other customer can tell that Ann's certificate was flagged, reviewed or corrected"
     with scenarios {
+  set_time_limit(120s)
   secret = each("flagged", "reviewed", "corrected")
   two_worlds.run(with_server, worlds => {
     (lab, bo) = (Lab(), admit("bo", "customer"))

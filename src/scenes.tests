@@ -108,7 +108,7 @@ pub fn Lab.standard_on(self, take standards: List<Text>) -> Text {
   id
 }
 
-fn contributing(amount: Uncertainty) -> List<Contribution> {
+pub fn contributing(amount: Uncertainty) -> List<Contribution> {
   [Contribution { source: "repeatability", uncertainty: amount }]
 }
 

@@ -102,6 +102,9 @@ pub data Review {
   reviewed_by: Text,
 }
 
+// A flag's certificate and check.
+pub type FlagKey = (Text, Text)
+
 // The doubt that one failed check casts on one certificate. Both are named in its key.
 pub data Flag { standard: Text, raised_at: Moment, review: Review? = none }
 

@@ -5,11 +5,8 @@ import server/saved_state { Tx }
 import server/store { Page }
 import ../paging { Paging }
 import ./access
-import ./records { Decision, Flag, Justification, Review, Role, Subject }
+import ./records { Decision, Flag, FlagKey, Justification, Review, Role, Subject }
 import ./state { State }
-
-// A flag's certificate and check.
-pub type FlagKey = (Text, Text)
 
 // Returns the flag as it now is.
 pub fn review(

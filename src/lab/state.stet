@@ -34,12 +34,13 @@ pub CheckIndexes is store.Indexes<Text, Check> {
   }
 }
 
-// The flags that await review, by certificate.
-pub data FlagIndexes { open: store.Index<Text> }
+// `open` has the flags that await review, by certificate.
+pub data FlagIndexes { open: store.Index<Text>, check: store.Index<Text> }
 
 pub FlagIndexes is store.Indexes<(Text, Text), Flag> {
   fn add_keys(edit self, key: (Text, Text), flag: Flag) {
     if flag.review is none { @open.add(key.0) }
+    @check.add(key.1)
   }
 }
 
