@@ -29,6 +29,8 @@ fn set_up_customer(name: Str) -> Customer {
     == 201
   check = withdraw(primary, record_check(primary, "passed").text_at("id")).text_at("id")
   expect review_flag(original, check, "cleared").status() == 201
+  search = "/recalls/{check}/certificates?min_uncertainty=1&unit=um"
+  expect lab.ann.client.get(search).int_at("items.size") == 3
 
   Customer {
     people: [lab.ann.client],
@@ -47,12 +49,16 @@ test "no sequence of requests breaks a rule" (seed: request_search.Seed) with sc
 }
 
 test "no other customer can tell that Ann has a certificate" with scenarios {
+  set_time_limit(120s)
   two_worlds.run(with_server, worlds => {
     (lab, bo, block) = (Lab(), admit("bo", "customer"), certified_standard())
     _ = Lab { ..lab, ann: bo }.certify([block])
     _ = worlds.secretly(owner: lab.tom, outsiders: [bo.client, anonymous()], () => lab.certify([
       block,
     ]))
+
+    // One recall has both customers' certificates.
+    _ = record_check(block, "failed")
   })
 }
 

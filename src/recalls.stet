@@ -1,18 +1,24 @@
 // The routes that follow a recall from its failed check to its close.
+import error
+import format
 import json { Json }
 import server/http { Request, SignedIn }
 import server/verbs { Verbs }
 import ./checks
 import ./lab/access
-import ./lab/recalling { Recall }
+import ./lab/recalling { Filter, Recall, Recalled, Threshold }
+import ./lab/records { Unit }
 import ./lab/state { database }
-import ./lab/statuses { Counts }
+import ./lab/statuses { Counts, Status }
+import ./lab/uncertainty { Uncertainty }
 import ./paging { Listing, Paging, listing }
+import ./views { CertificateView }
 
 pub fn add_routes(edit router: http.Router<Text>) {
   router.with(checks.failure_limits, group => {
     group.read("GET /recalls", list)
     group.read("GET /recalls/:id", show)
+    group.read("GET /recalls/:id/certificates", list_certificates)
   })
 }
 
@@ -31,4 +37,42 @@ fn list(caller: SignedIn<Text>, request: Request, paging: Paging) -> Listing<Rec
 
 fn show(caller: SignedIn<Text>, request: Request, id: Str) -> RecallView {
   database.read(request, state => view(id, recalling.recall(state, access.viewer_for(caller), id)))
+}
+
+// An uncertainty means nothing without its unit, so half of the pair gets 400.
+fn threshold(min_uncertainty: Uncertainty?, unit: Unit?) -> Threshold? {
+  if min_uncertainty is none and unit is none { return none }
+  Threshold {
+    uncertainty: error.check_field("min_uncertainty", min_uncertainty, "is needed with unit"),
+    unit: error.check_field("unit", unit, "is needed with min_uncertainty"),
+  }
+}
+
+data Search is http.Query {
+  status: Status?,
+  subject: Text?,
+  min_uncertainty: Uncertainty?,
+  unit: Unit?,
+}
+
+data RecalledView is Json { certificate: format.Flat<CertificateView>, status: Status }
+
+fn recalled_view(id: Str, recalled: Recalled) -> RecalledView {
+  Recalled { issued, status } = recalled
+  RecalledView { certificate: format.Flat(views.certificate(id, issued)), status }
+}
+
+fn list_certificates(
+  caller: SignedIn<Text>,
+  request: Request,
+  id: Str,
+  search: Search,
+  paging: Paging,
+) -> Listing<RecalledView> {
+  Search { status, subject, min_uncertainty, unit } = search
+  filter = Filter { status, subject, at_least: threshold(min_uncertainty, unit) }
+  database.read(request, state => {
+    page = recalling.certificates(state, access.viewer_for(caller), id, filter, paging)
+    listing(page, recalled_view)
+  })
 }

@@ -22,8 +22,11 @@ test "a failure is a recall, which a customer sees only as far as it flagged the
     expect acme.client.get("/recalls").json_at("items") == "[{seen.body}]"
 
     expect ids_at("/recalls", cole.client).is_empty()
-    hidden = cole.client.get("/recalls/{k}")
-    expect hidden.status() == 404 and hidden.body == cole.client.get("/recalls/unknown").body
+    for path in ["", "/certificates"] {
+      hidden = cole.client.get("/recalls/{k}{path}")
+      expect hidden.status() == 404
+      expect hidden.body == cole.client.get("/recalls/unknown{path}").body
+    }
   })
 }
 
@@ -34,7 +37,11 @@ test "a pass is no recall, and nor is a failure that flagged nothing" {
     harmless = record_check(certified_standard(), "failed").text_at("id")
     for reader in [manager(), works.bench.lab.tom, works.acme.client] {
       expect ids_at("/recalls", reader) == [k]
-      for id in [works.bench.p1, harmless] { expect reader.get("/recalls/{id}").status() == 404 }
+      for id in [works.bench.p1, harmless] {
+        for path in ["", "/certificates"] {
+          expect reader.get("/recalls/{id}{path}").status() == 404
+        }
+      }
     }
   })
 }
@@ -55,5 +62,45 @@ test "an upheld flag is outstanding until its certificate is corrected or its st
 
     expect review_flag(b1, k, "upheld").status() == 201
     expect counts_of(k) == counts(replaced: 2) and is_closed(k)
+  })
+}
+
+test "a recall lists its certificates as usual, with their statuses, and a customer's own for them" {
+  with_server(() => {
+    works = Works()
+    Works { bench, acme, bolt, y, z, .. } = works
+    k = works.fail_a()
+    path = "/recalls/{k}/certificates"
+    expect ids_at(path) == [bench.b1, bench.x, y, z]
+    expect ids_at(path, acme.client) == [bench.x, z]
+    expect ids_at("{path}?subject={bolt.id}", acme.client).is_empty()
+
+    expect review_flag(bench.x, k, "upheld").status() == 201
+    usual = acme.client.get("/certificates/{bench.x}").body
+    expect acme.client.get(path).json_at("items.0")
+      == usual.trim_suffix("}") + `,"status":"outstanding"}`
+  })
+}
+
+test "a recall's filters combine, and an uncertainty needs its unit" {
+  with_server(() => {
+    works = Works()
+    Works { bench, bolt, y, z, .. } = works
+    k = works.fail_a()
+    path = "/recalls/{k}/certificates"
+    expect ids_at("{path}?min_uncertainty=0.13&unit=um") == [bench.x, y, z]
+    expect ids_at("{path}?min_uncertainty=0.13&unit=um&subject={bolt.id}") == [y]
+    expect ids_at("{path}?min_uncertainty=0.130000001&unit=um") == [z]
+    expect ids_at("{path}?min_uncertainty=0.13&unit=mm").is_empty()
+    expect ids_at("{path}?subject={bench.b}") == [bench.b1]
+    for query in [
+      "min_uncertainty=0.13", "unit=um", "min_uncertainty=-1&unit=um", "status=upheld",
+    ] {
+      expect manager().get("{path}?{query}").status() == 400
+    }
+
+    expect review_flag(y, k, "cleared").status() == 201
+    expect ids_at("{path}?status=cleared") == [y]
+    expect ids_at("{path}?status=open&min_uncertainty=0.13&unit=um") == [bench.x, z]
   })
 }

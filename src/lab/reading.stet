@@ -101,7 +101,7 @@ fn page_of<Order: store.Order<Text, Certificate, store.InMemory>>(
   })
 }
 
-fn shown_to(viewer: Viewer, state: State, id: Str, stored: Certificate) -> Issued? {
+internal fn shown_to(viewer: Viewer, state: State, id: Str, stored: Certificate) -> Issued? {
   claim (result is not none) == is_for(viewer, stored)
 
   if not viewer.may_read(stored) { return none }

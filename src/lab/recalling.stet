@@ -4,9 +4,11 @@ import error
 import server/store { Page }
 import ../paging { Paging }
 import ./access { Viewer }
-import ./records { FlagKey }
+import ./reading { Issued }
+import ./records { FlagKey, Unit }
 import ./state { State }
-import ./statuses { Counts }
+import ./statuses { Counts, Status }
+import ./uncertainty { Uncertainty }
 
 fn raised_by(state: State, check: Str) -> List<FlagKey> {
   state.flags.all_with_key(it => it.check, check).keys()
@@ -53,4 +55,50 @@ pub fn recalls(state: State, viewer: Viewer, paging: Paging) -> Page<(Text, Reca
     if keys.is_empty() { return none }
     (id, Recall { standard: check.standard, counts: statuses.count(state, keys) })
   })
+}
+
+// The certificates in this unit that state at least this much.
+pub data Threshold { uncertainty: Uncertainty, unit: Unit }
+
+// A flag has to match each part that's given.
+pub data Filter { status: Status? = none, subject: Text? = none, at_least: Threshold? = none }
+
+fn matches(state: State, key: FlagKey, filter: Filter) -> Bool {
+  if filter.status is some(status) and statuses.status_of(state, key) != status { return false }
+  certificate = state.cited(key.0)
+  if filter.subject is some(subject) and certificate.subject.id() != subject { return false }
+  least = filter.at_least else return true
+  certificate.unit == least.unit and certificate.uncertainty >= least.uncertainty
+}
+
+// A certificate, and its status in one recall.
+pub data Recalled { issued: Issued, status: Status }
+
+// Oldest first.
+pub fn certificates(
+  state: State,
+  viewer: Viewer,
+  recall: Str,
+  filter: Filter,
+  paging: Paging,
+) -> Page<(Text, Recalled)> {
+  if viewer.role is :customer {
+    _ = flags_in(state, viewer, recall)  // This fails unless it's one of theirs.
+    own = state.certificates.all_with_key(it => it.subject, viewer.id)
+    own.page<(Text, Recalled)>(paging.from, paging.limit, (id, _) => {
+      (id, try listed(state, viewer, (id, recall), filter))
+    })
+  } else {
+    if state.flags.count_by(it => it.check, recall) == 0 { fail error.not_found() }
+    flags = state.flags.all_with_key(it => it.check, recall)
+    flags.page<(Text, Recalled)>(paging.from, paging.limit, (key, _) => {
+      (key.0, try listed(state, viewer, key, filter))
+    })
+  }
+}
+
+fn listed(state: State, viewer: Viewer, key: FlagKey, filter: Filter) -> Recalled? {
+  if not state.flags.has(key) or not matches(state, key, filter) { return none }
+  issued = try reading.shown_to(viewer, state, key.0, state.cited(key.0))
+  Recalled { issued, status: statuses.status_of(state, key) }
 }
