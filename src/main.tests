@@ -35,7 +35,13 @@ fn set_up_customer(name: Str) -> Customer {
   Customer {
     people: [lab.ann.client],
     staff: [manager(), lab.tom],
-    staff_only: ["/people/*", "/standards/*", "/open-flags", "POST /certificates/*"],
+    staff_only: [
+      "/people/*",
+      "/standards/*",
+      "/open-flags",
+      "POST /certificates/*",
+      "/recalls/:id/customers",
+    ],
   }
 }
 

@@ -2,11 +2,11 @@
 import error
 import format
 import json { Json }
-import server/http { Request, SignedIn }
+import server/http { Request, SignedIn, Staff }
 import server/verbs { Verbs }
 import ./checks
 import ./lab/access
-import ./lab/recalling { Filter, Recall, Recalled, Threshold }
+import ./lab/recalling { Affected, Filter, Recall, Recalled, Threshold }
 import ./lab/records { Unit }
 import ./lab/state { database }
 import ./lab/statuses { Counts, Status }
@@ -19,6 +19,7 @@ pub fn add_routes(edit router: http.Router<Text>) {
     group.read("GET /recalls", list)
     group.read("GET /recalls/:id", show)
     group.read("GET /recalls/:id/certificates", list_certificates)
+    group.read("GET /recalls/:id/customers", list_customers)
   })
 }
 
@@ -74,5 +75,22 @@ fn list_certificates(
   database.read(request, state => {
     page = recalling.certificates(state, access.viewer_for(caller), id, filter, paging)
     listing(page, recalled_view)
+  })
+}
+
+data CustomerView is Json { id: Text, name: Text, counts: Counts }
+
+fn customer_view(id: Str, affected: Affected) -> CustomerView {
+  CustomerView { id, name: affected.name, counts: affected.counts }
+}
+
+fn list_customers(
+  caller: Staff<Text>,
+  request: Request,
+  id: Str,
+  paging: Paging,
+) -> Listing<CustomerView> {
+  database.read(request, state => {
+    listing(recalling.customers(state, caller, id, paging), customer_view)
   })
 }

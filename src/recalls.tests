@@ -1,3 +1,4 @@
+import json
 import server/scenarios
 import ./recall_scenes { Works, counts, counts_of, ids_at, is_closed }
 import ./scenes {
@@ -102,5 +103,25 @@ test "a recall's filters combine, and an uncertainty needs its unit" {
     expect review_flag(y, k, "cleared").status() == 201
     expect ids_at("{path}?status=cleared") == [y]
     expect ids_at("{path}?status=open&min_uncertainty=0.13&unit=um") == [bench.x, z]
+  })
+}
+
+test "staff see whom a recall affects, in the order that the customers were added" {
+  with_server(() => {
+    works = Works()
+    Works { bench, acme, bolt, .. } = works
+    k = works.fail_a()
+    path = "/recalls/{k}/customers"
+    for staff in [manager(), bench.lab.tom] { expect ids_at(path, staff) == [acme.id, bolt.id] }
+
+    listed = manager().get(path)
+    expect listed.text_at("items.1.name") == "bolt"
+    expect listed.json_at("items.0.counts") == json.encode(counts(open: 2))
+    expect listed.json_at("items.1.counts") == json.encode(counts(open: 1))
+
+    expect acme.client.get(path).status() == 403
+    for id in [bench.p1[..], "unknown"] {
+      expect manager().get("/recalls/{id}/customers").status() == 404
+    }
   })
 }

@@ -1,6 +1,7 @@
 // A recall is a failed check that flagged anything. Each viewer's recalls are worked out from just
 // the flags on the certificates that they may read.
 import error
+import server/http { Staff }
 import server/store { Page }
 import ../paging { Paging }
 import ./access { Viewer }
@@ -54,6 +55,23 @@ pub fn recalls(state: State, viewer: Viewer, paging: Paging) -> Page<(Text, Reca
     keys = if own is some(by_recall) { try by_recall.get(id) } else { raised_by(state, id) }
     if keys.is_empty() { return none }
     (id, Recall { standard: check.standard, counts: statuses.count(state, keys) })
+  })
+}
+
+pub data Affected { name: Text, counts: Counts }
+
+// The customers who have a flag in the recall, in the order that they were added.
+pub fn customers(
+  state: State,
+  _reader: Staff<Text>,
+  recall: Str,
+  paging: Paging,
+) -> Page<(Text, Affected)> {
+  keys = raised_by(state, recall)
+  if keys.is_empty() { fail error.not_found() }
+  by_subject = keys.group_by(key => Text(state.cited(key.0).subject.id()))
+  state.people.all().page<(Text, Affected)>(paging.from, paging.limit, (id, person) => {
+    (id, Affected { name: person.name, counts: statuses.count(state, try by_subject.get(id)) })
   })
 }
 
