@@ -41,6 +41,7 @@ fn set_up_customer(name: Str) -> Customer {
       "/open-flags",
       "POST /certificates/*",
       "/recalls/:id/customers",
+      "/recalls/:id/reviews",
     ],
   }
 }

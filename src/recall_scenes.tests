@@ -1,9 +1,10 @@
 // Helpers for the tests of recalls.
-import json
-import server/scenarios { TestClient }
+import json { Json }
+import server/scenarios { Reply, TestClient }
 import ./lab/statuses { Counts }
 import ./scenes {
-  Admitted, Bench, Job, Lab, admit, contributing, manager, of_customer, record_check,
+  Admitted, Bench, Job, Lab, admit, contributing, expect_refusal, manager, of_customer,
+  record_check,
 }
 
 // The Bench, whose customer is Acme here, with two more certificates on B: Bolt's Y of 0.13, and
@@ -47,4 +48,33 @@ pub fn is_closed(recall: Str, reader: TestClient = manager()) -> Bool {
 pub fn ids_at(path: Str, reader: TestClient = manager()) -> List<Text> {
   page = reader.get(path)
   List.filled_by(page.int_at("items.size"), at => page.text_at("items.{at}.id"))
+}
+
+// The body of a bulk review.
+pub data Verdict {
+  decision: Text,
+  expected: Int,
+  reason: Text = "The drift was measured.",
+  subject: Text? = none,
+  min_uncertainty: Text? = none,
+  unit: Text? = none,
+}
+
+pub Verdict is Json { expected as "expect" }
+
+pub fn Verdict.send(self, recall: Str, by: TestClient = manager()) -> Reply {
+  by.post("/recalls/{recall}/reviews", json.encode(self))
+}
+
+pub fn review_in_bulk(recall: Str, decision: Str, expected: Int) -> Reply {
+  Verdict { decision, expected }.send(recall)
+}
+
+pub fn expect_changed(reply: Reply, count: Int) {
+  expect reply.status() == 201 and reply.int_at("count") == count
+}
+
+pub fn expect_count_differs(reply: Reply, count: Int) {
+  expect_refusal(reply, 409, "count_differs")
+  expect reply.int_at("count") == count
 }

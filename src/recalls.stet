@@ -2,12 +2,13 @@
 import error
 import format
 import json { Json }
-import server/http { Request, SignedIn, Staff }
+import server/http { Created, Reply, Request, Response, SignedIn, Staff }
 import server/verbs { Verbs }
 import ./checks
 import ./lab/access
-import ./lab/recalling { Affected, Filter, Recall, Recalled, Threshold }
-import ./lab/records { Unit }
+import ./lab/recalling { Affected, CountDiffers, Expected, Filter, Recall, Recalled, Threshold }
+import ./lab/records { Decision, Justification, Unit }
+import ./lab/reviewing { BulkReview }
 import ./lab/state { database }
 import ./lab/statuses { Counts, Status }
 import ./lab/uncertainty { Uncertainty }
@@ -20,6 +21,7 @@ pub fn add_routes(edit router: http.Router<Text>) {
     group.read("GET /recalls/:id", show)
     group.read("GET /recalls/:id/certificates", list_certificates)
     group.read("GET /recalls/:id/customers", list_customers)
+    group.write("POST /recalls/:id/reviews", review)
   })
 }
 
@@ -92,5 +94,41 @@ fn list_customers(
 ) -> Listing<CustomerView> {
   database.read(request, state => {
     listing(recalling.customers(state, caller, id, paging), customer_view)
+  })
+}
+
+data CountView is Json { count: Int }
+
+// It's shaped like the server's other errors, with the true count added.
+data CountDiffersView is Json { error: Text, message: Text, count: Int }
+
+// Makes a change to many flags, and replies with how many it changed or why it changed none.
+fn respond_with_count(change: fn() -> Int fails CountDiffers | error.Error) -> Response {
+  count = change() catch CountDiffers(found) {
+    message = "A different number of flags match, so none was changed."
+    body = CountDiffersView { error: "count_differs", message, count: found.count }
+    return http.json(409, json.encode(body))
+  }
+
+  Created(CountView { count }).respond()
+}
+
+data NewReviews {
+  decision: Decision,
+  reason: Justification,
+  expected: Expected,
+  subject: Text?,
+  min_uncertainty: Uncertainty?,
+  unit: Unit?,
+}
+
+NewReviews is Json { expected as "expect" }
+
+fn review(caller: Staff<Text>, request: Request, id: Str, new: NewReviews) -> Response {
+  NewReviews { decision, reason, expected, subject, min_uncertainty, unit } = new
+  at_least = threshold(min_uncertainty, unit)
+  bulk = BulkReview { decision, reason, subject, at_least, expected }
+  database.write(request, caller, (state, tx) => {
+    respond_with_count(() => reviewing.review_all(edit state, tx, id, bulk))
   })
 }

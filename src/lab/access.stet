@@ -1,6 +1,7 @@
 // Who may do what.
 import error
 import server/http { SignedIn }
+import server/saved_state { Tx }
 import ./records { Certificate, Role }
 
 pub type Action = admit_people | add_standard | record_outside | record_check | review_flag | issue
@@ -34,6 +35,9 @@ pub fn viewer_for(caller: SignedIn<Text>) -> Viewer {
 
   Viewer { id: caller.id, role: role_at(caller.role) }
 }
+
+// Whoever a change is made for.
+internal fn writer_for(tx: Tx) -> Viewer { Viewer { id: tx.user_id, role: role_at(tx.role) } }
 
 internal fn Viewer.may_read(self, certificate: Certificate) -> Bool {
   match @role {

@@ -89,6 +89,26 @@ fn matches(state: State, key: FlagKey, filter: Filter) -> Bool {
   certificate.unit == least.unit and certificate.uncertainty >= least.uncertainty
 }
 
+// How many flags a caller means to change.
+pub type Expected = Int where it >= 1, "must be a whole number from 1 up"
+
+// Another number of flags match, so none was changed.
+pub data CountDiffers { count: Int }
+
+// The flags that a change is to be made to. It can't be undone, so the caller says how many they
+// mean, and one that has appeared since they looked isn't swept up.
+internal fn select(
+  state: State,
+  viewer: Viewer,
+  recall: Str,
+  filter: Filter,
+  expected: Expected,
+) -> List<FlagKey> {
+  keys = flags_in(state, viewer, recall).filter(key => matches(state, key, filter))
+  if keys.size != expected { fail CountDiffers { count: keys.size } }
+  keys
+}
+
 // A certificate, and its status in one recall.
 pub data Recalled { issued: Issued, status: Status }
 

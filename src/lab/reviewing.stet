@@ -1,10 +1,11 @@
-// The quality manager's review of flags. Each flag is reviewed by itself, and only once.
+// The quality manager's review of flags. Each flag is reviewed only once.
 import error
 import server/http { Staff }
 import server/saved_state { Tx }
 import server/store { Page }
 import ../paging { Paging }
 import ./access
+import ./recalling { Expected, Filter, Threshold }
 import ./records { Decision, Flag, FlagKey, Justification, Review, Role, Subject }
 import ./state { State }
 
@@ -40,6 +41,24 @@ pub fn review(
   flag.review = Review { decision, reason, reviewed_at: tx.now, reviewed_by: tx.user_id }
   state.flags.put(key, flag)
   flag
+}
+
+// One decision about all of a recall's open flags that match `subject` and `at_least`.
+pub data BulkReview {
+  decision: Decision,
+  reason: Justification,
+  subject: Text?,
+  at_least: Threshold?,
+  expected: Expected,
+}
+
+// Returns how many flags it reviewed.
+pub fn review_all(edit state: State, tx: Tx, recall: Str, bulk: BulkReview) -> Int {
+  access.permit(tx.role, :review_flag)
+  filter = Filter { status: :open, subject: bulk.subject, at_least: bulk.at_least }
+  keys = recalling.select(state, access.writer_for(tx), recall, filter, bulk.expected)
+  for key in keys { _ = review(edit state, tx, key, bulk.decision, bulk.reason) }
+  keys.size
 }
 
 // The subject says whose certificate it is, and so who has to be told.
