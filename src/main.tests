@@ -5,12 +5,15 @@ import server/request_search
 import server/scenarios { anonymous }
 import server/two_worlds
 import ./lab/records { Instrument }
+import ./recall_scenes {
+  Verdict, acknowledge_for, acknowledge_own, expect_changed, expect_count_differs, review_in_bulk,
+}
 import ./scenes {
   Job, Lab, admit, certificate_of, correct_outside, certified_standard, manager, of_customer,
   record_check, review_flag, with_server, withdraw,
 }
 
-// A customer with a corrected certificate, a flag that's been reviewed and one that's open.
+// A customer with a corrected certificate, and flags of every status.
 fn set_up_customer(name: Str) -> Customer {
   lab = Lab { tom: admit("technician", "technician").client, ann: admit(name, "customer") }
   spare = admit("spare", "technician")
@@ -29,8 +32,18 @@ fn set_up_customer(name: Str) -> Customer {
     == 201
   check = withdraw(primary, record_check(primary, "passed").text_at("id")).text_at("id")
   expect review_flag(original, check, "cleared").status() == 201
-  search = "/recalls/{check}/certificates?min_uncertainty=1&unit=um"
-  expect lab.ann.client.get(search).int_at("items.size") == 3
+
+  verdict = Verdict {
+    decision: "upheld",
+    expected: 3,
+    subject: lab.ann.id,
+    min_uncertainty: "1",
+    unit: "um",
+  }
+
+  recalls = List.filled_by(2, _ => record_check(primary, "failed").text_at("id"))
+  for recall in recalls { expect_changed(verdict.send(recall), 3) }
+  expect_changed(acknowledge_own(recalls[0], lab.ann.client, 1), 1)
 
   Customer {
     people: [lab.ann.client],
@@ -65,20 +78,24 @@ test "no other customer can tell that Ann has a certificate" with scenarios {
     ]))
 
     // One recall has both customers' certificates.
-    _ = record_check(block, "failed")
+    recall = record_check(block, "failed").text_at("id")
+    expect_changed(Verdict { decision: "upheld", expected: 1, subject: bo.id }.send(recall), 1)
+    expect_changed(acknowledge_own(recall, bo.client, 1), 1)
   })
 }
 
-test "no other customer can tell that Ann's certificate was flagged, reviewed or corrected"
+test "no other customer can tell that Ann's certificate was flagged, reviewed, acknowledged or corrected"
     with scenarios {
   set_time_limit(120s)
-  secret = each("flagged", "reviewed", "corrected")
+  secret = each("flagged", "reviewed", "acknowledged", "corrected")
   two_worlds.run(with_server, worlds => {
     (lab, bo) = (Lab(), admit("bo", "customer"))
     (of_both, only_anns) = (certified_standard(), certified_standard())
     _ = Lab { ..lab, ann: bo }.certify([of_both])
     id = lab.certify([of_both, only_anns]).text_at("id")
     check = record_check(of_both, "failed").text_at("id")
+    upheld = record_check(of_both, "failed").text_at("id")
+    expect_changed(review_in_bulk(upheld, "upheld", 2), 2)
 
     fix = Job {
       subject: of_customer(lab.ann.id),
@@ -90,7 +107,11 @@ test "no other customer can tell that Ann's certificate was flagged, reviewed or
     _ = worlds.secretly(owner: manager(), outsiders: [bo.client, anonymous()], () => match secret {
       "flagged" => record_check(only_anns, "failed")
       "reviewed" => review_flag(id, check, "cleared")
+      "acknowledged" => acknowledge_for(upheld, lab.ann.id, "telephoned", 1)
       else => fix.send(lab.tom)
     })
+
+    expect_count_differs(acknowledge_own(upheld, bo.client, 2), 1)
+    expect_changed(acknowledge_own(upheld, bo.client, 1), 1)
   })
 }

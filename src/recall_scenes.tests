@@ -32,8 +32,14 @@ pub fn Works.new() -> Works {
 // Standard A fails a check. Returns the recall's id.
 pub fn Works.fail_a(self) -> Text { record_check(@bench.a, "failed").text_at("id") }
 
-pub fn counts(open: Int = 0, cleared: Int = 0, replaced: Int = 0, outstanding: Int = 0) -> Counts {
-  Counts { open, cleared, replaced, outstanding }
+pub fn counts(
+  open: Int = 0,
+  cleared: Int = 0,
+  replaced: Int = 0,
+  acknowledged: Int = 0,
+  outstanding: Int = 0,
+) -> Counts {
+  Counts { open, cleared, replaced, acknowledged, outstanding }
 }
 
 pub fn counts_of(recall: Str, reader: TestClient = manager()) -> Counts {
@@ -68,6 +74,24 @@ pub fn Verdict.send(self, recall: Str, by: TestClient = manager()) -> Reply {
 
 pub fn review_in_bulk(recall: Str, decision: Str, expected: Int) -> Reply {
   Verdict { decision, expected }.send(recall)
+}
+
+data Acknowledging { subject: Text?, note: Text?, expected: Int }
+Acknowledging is Json { expected as "expect" }
+
+pub fn acknowledge_for(
+  recall: Str,
+  subject: Str?,
+  note: Str?,
+  expected: Int,
+  by: TestClient = manager(),
+) -> Reply {
+  body = json.encode(Acknowledging { subject, note, expected })
+  by.post("/recalls/{recall}/acknowledgements", body)
+}
+
+pub fn acknowledge_own(recall: Str, customer: TestClient, expected: Int) -> Reply {
+  acknowledge_for(recall, none, none, expected, customer)
 }
 
 pub fn expect_changed(reply: Reply, count: Int) {

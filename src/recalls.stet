@@ -6,6 +6,7 @@ import server/http { Created, Reply, Request, Response, SignedIn, Staff }
 import server/verbs { Verbs }
 import ./checks
 import ./lab/access
+import ./lab/acknowledging
 import ./lab/recalling { Affected, CountDiffers, Expected, Filter, Recall, Recalled, Threshold }
 import ./lab/records { Decision, Justification, Unit }
 import ./lab/reviewing { BulkReview }
@@ -22,6 +23,7 @@ pub fn add_routes(edit router: http.Router<Text>) {
     group.read("GET /recalls/:id/certificates", list_certificates)
     group.read("GET /recalls/:id/customers", list_customers)
     group.write("POST /recalls/:id/reviews", review)
+    group.write("POST /recalls/:id/acknowledgements", acknowledge)
   })
 }
 
@@ -130,5 +132,21 @@ fn review(caller: Staff<Text>, request: Request, id: Str, new: NewReviews) -> Re
   bulk = BulkReview { decision, reason, subject, at_least, expected }
   database.write(request, caller, (state, tx) => {
     respond_with_count(() => reviewing.review_all(edit state, tx, id, bulk))
+  })
+}
+
+// The note is any text here, so that a customer who sends one gets 403 whatever it says.
+data NewAcknowledgements { expected: Expected, subject: Text?, note: Text? }
+NewAcknowledgements is Json { expected as "expect" }
+
+fn acknowledge(
+  caller: SignedIn<Text>,
+  request: Request,
+  id: Str,
+  new: NewAcknowledgements,
+) -> Response {
+  NewAcknowledgements { expected, subject, note } = new
+  database.write(request, caller, (state, tx) => {
+    respond_with_count(() => acknowledging.acknowledge(edit state, tx, id, subject, note, expected))
   })
 }

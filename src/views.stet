@@ -2,7 +2,7 @@
 import json { Json }
 import time { Date }
 import ./lab/reading { Issued }
-import ./lab/records { Contribution, Flag, Outside, Reference, Review, Subject }
+import ./lab/records { Acknowledgement, Contribution, Flag, Outside, Reference, Review, Subject }
 import ./lab/uncertainty { Uncertainty }
 
 pub data CertificateView {
@@ -29,15 +29,22 @@ pub CertificateView is Json { writes_null = true }
 pub data ContributionView { source: Text, uncertainty: Text }
 pub data ReferenceView { standard: Text, name: Text, certificate: Text, uncertainty: Text }
 
-pub data FlagView { check: Text, standard: Text, raised_at: Moment, review: Review? }
+pub data FlagView {
+  check: Text,
+  standard: Text,
+  raised_at: Moment,
+  review: Review?,
+  acknowledgement: Acknowledgement?,
+}
+
 pub FlagView is Json { writes_null = true }
 
 pub fn certificate(id: Str, issued: Issued) -> CertificateView {
   // What's become of the certificate reaches its reader unchanged.
   claim result.is_flagged == issued.is_flagged and result.corrected_by == issued.corrected_by
   claim result.flags.size == issued.flags.size and every at, shown in result.flags {
-    FlagView { check, standard, raised_at, review } = shown
-    issued.flags[at] == (check, Flag { standard, raised_at, review })
+    FlagView { check, standard, raised_at, review, acknowledgement } = shown
+    issued.flags[at] == (check, Flag { standard, raised_at, review, acknowledgement })
   }
 
   stored = issued.certificate
@@ -71,7 +78,8 @@ fn reference(stored: Reference) -> ReferenceView {
 }
 
 pub fn flag(check: Str, stored: Flag) -> FlagView {
-  FlagView { check, standard: stored.standard, raised_at: stored.raised_at, review: stored.review }
+  Flag { standard, raised_at, review, acknowledgement } = stored
+  FlagView { check, standard, raised_at, review, acknowledgement }
 }
 
 // It's sent as text, since many JSON readers would round a number with this many digits.

@@ -4,16 +4,24 @@ import server/http { SignedIn }
 import server/saved_state { Tx }
 import ./records { Certificate, Role }
 
-pub type Action = admit_people | add_standard | record_outside | record_check | review_flag | issue
+pub type Action =
+  | admit_people
+  | add_standard
+  | record_outside
+  | record_check
+  | review_flag
+  | acknowledge_for_another
+  | issue
 
 table may(role: Role, action: Action) -> Bool {
-  :manager    | :admit_people   => true
-  :manager    | :add_standard   => true
-  :manager    | :record_outside => true
-  :manager    | :record_check   => true
-  :manager    | :review_flag    => true
-  :technician | :issue          => true
-  _           | _               => false
+  :manager    | :admit_people            => true
+  :manager    | :add_standard            => true
+  :manager    | :record_outside          => true
+  :manager    | :record_check            => true
+  :manager    | :review_flag             => true
+  :manager    | :acknowledge_for_another => true
+  :technician | :issue                   => true
+  _           | _                        => false
 }
 
 // Fails with 403 unless the role that sign-in gave, as `level`, may take the action.

@@ -102,11 +102,20 @@ pub data Review {
   reviewed_by: Text,
 }
 
+// A customer's own has no note.
+pub data Acknowledgement { by: Text, at: Moment, note: Justification? }
+pub Acknowledgement is Json { writes_null = true }
+
 // A flag's certificate and check.
 pub type FlagKey = (Text, Text)
 
 // The doubt that one failed check casts on one certificate. Both are named in its key.
-pub data Flag { standard: Text, raised_at: Moment, review: Review? = none }
+pub data Flag {
+  standard: Text,
+  raised_at: Moment,
+  review: Review? = none,
+  acknowledgement: Acknowledgement? = none,
+}
 
 // Whether it still counts against its certificate.
 pub fn Flag.stands(self) -> Bool { @review?.decision != :cleared }

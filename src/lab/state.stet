@@ -7,6 +7,7 @@ import server/saved_state { Tx }
 import server/store
 import ./promises
 import ./records { Certificate, Check, Flag, OwnStandard, Person, Role, Standard }
+import ./statuses
 
 pub data PersonIndexes { token_hash: store.Index<Text> }
 
@@ -313,15 +314,35 @@ pub State is saved_state.Stored {
 
     flags_stay = flags.all_changes(before.flags, (_, old_row, new_row) => {
       flag = new_row else return false
-      is_manager and match old_row {
-        none => flag.review is none
-        some(old_flag) => old_flag == Flag { ..flag, review: none }
+      match old_row {
+        none => is_manager and flag.review is none and flag.acknowledgement is none
+        some(old_flag) => (is_manager and old_flag == Flag { ..flag, review: none })
+          or old_flag == Flag { ..flag, acknowledgement: none }
       }
     })
 
-    kept_flags_stay =
-      tx.keeps_rule("a flag only changes once, when a manager reviews it", flags_stay)
+    kept_flags_stay = tx.keeps_rule(
+      "a flag only changes when a manager reviews it or it's acknowledged, each of them once",
+      flags_stay,
+    )
     proved require kept_flags_stay
+
+    acknowledger_is_allowed = flags.all_changes(before.flags, (key, old_row, new_row) => {
+      acknowledgement = new_row?.acknowledgement else return true
+      if old_row is none or statuses.status_of(before, key) is not :outstanding { return false }
+      is_own = tx.role == Role.customer.level
+        and before.certificates.get(key.0)?.subject is some(:instrument(instrument))
+        and instrument.customer == tx.user_id
+
+      acknowledgement.by == tx.user_id
+        and if acknowledgement.note is none { is_own } else { is_manager }
+    })
+
+    kept_acknowledger_is_allowed = tx.keeps_rule(
+      "only an outstanding flag is acknowledged, by its customer or by a manager with a note",
+      acknowledger_is_allowed,
+    )
+    proved require kept_acknowledger_is_allowed
 
     failure_raises_flags = flags.all_changes(before.flags, ((_, check), old_row, new_row) => {
       (none, some(flag)) = (old_row, new_row) else return true

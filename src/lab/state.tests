@@ -2,7 +2,7 @@
 // notice if a rule were weakened.
 import time
 import ../scenes { of_customer, of_standard }
-import ./records { Outcome, Outside, Reference, Review, Subject }
+import ./records { Acknowledgement, Outcome, Outside, Reference, Review, Subject }
 
 const now = Moment.epoch()
 
@@ -173,6 +173,53 @@ test "a flag is only raised as its standard fails a check" {
   expect not is_allowed(:manager, state => {
     add_check(edit state, :failed, failed_block)
     state.flags.put(("c2", new_id), Flag { ..open, standard: "t" })
+  })
+}
+
+const upheld = Flag {
+  ..open,
+  review: Review { decision: :upheld, reason: "bad", reviewed_at: now, reviewed_by: "me" },
+}
+
+fn acknowledged(flag: Flag, note: Str? = "told", by: Str = "me") -> Flag {
+  Flag { ..flag, acknowledgement: Acknowledgement { by, at: now, note } }
+}
+
+// Whether this role may turn one flag into the other, on a certificate of this customer's.
+fn may_change_flag(role: Role, was: Flag, flag: Flag, customer: Str = "me") -> Bool {
+  var before = State {}
+  before.certificates.put("c", Certificate {
+    ..certificate_citing([]),
+    subject: of_customer(customer),
+  })
+
+  before.flags.put(("c", "k"), was)
+  is_allowed_after(before, role, state => state.flags.put(("c", "k"), flag))
+}
+
+test "a flag is acknowledged by its customer or by a manager with a note, in their own name" {
+  (role, customer, by) = (each(Role.all), each("me", "ann"), each("me", "ann"))
+  note: Str? = each(none, "told")
+  is_entitled = if note is none { role is :customer and customer == "me" } else { role is :manager }
+  expect may_change_flag(role, upheld, acknowledged(upheld, note, by), customer)
+    == (is_entitled and by == "me")
+}
+
+test "only an outstanding flag is acknowledged, and that's all that changes, for good" {
+  for (was, flag) in [
+    (open, acknowledged(open)),
+    (open, acknowledged(upheld)),
+    (cleared, acknowledged(cleared)),
+    (upheld, acknowledged(cleared)),
+    (acknowledged(upheld), upheld),
+    (acknowledged(upheld), acknowledged(upheld, "told again")),
+  ] {
+    expect not may_change_flag(:manager, was, flag)
+  }
+
+  expect not is_allowed(:manager, state => {
+    add_check(edit state, :failed, failed_block)
+    state.flags.put(("c2", new_id), acknowledged(open))
   })
 }
 

@@ -4,14 +4,14 @@ import json { Json }
 import ./records { FlagKey }
 import ./state { State }
 
-pub type Status = open | cleared | replaced | outstanding
+pub type Status = open | cleared | replaced | acknowledged | outstanding
 
 internal fn status_of(state: State, key: FlagKey) -> Status {
   flag = state.flags.get(key) else panic("the key came from the table of flags")
   review = flag.review else return :open
   if review.decision is :cleared { return :cleared }
   if is_replaced(state, key.0) { return :replaced }
-  :outstanding
+  if flag.acknowledgement is none { :outstanding } else { :acknowledged }
 }
 
 fn is_replaced(state: State, id: Str) -> Bool {
@@ -21,7 +21,13 @@ fn is_replaced(state: State, id: Str) -> Bool {
 }
 
 // How many flags have each status.
-pub data Counts is Json { open: Int, cleared: Int, replaced: Int, outstanding: Int }
+pub data Counts is Json {
+  open: Int,
+  cleared: Int,
+  replaced: Int,
+  acknowledged: Int,
+  outstanding: Int,
+}
 
 internal fn count(state: State, keys: [FlagKey]) -> Counts {
   statuses = keys.map(key => status_of(state, key))
@@ -29,6 +35,7 @@ internal fn count(state: State, keys: [FlagKey]) -> Counts {
     open: statuses.count(it => it is :open),
     cleared: statuses.count(it => it is :cleared),
     replaced: statuses.count(it => it is :replaced),
+    acknowledged: statuses.count(it => it is :acknowledged),
     outstanding: statuses.count(it => it is :outstanding),
   }
 }
