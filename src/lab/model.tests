@@ -1,9 +1,12 @@
 // Plays random histories on the server and on a slow, plain model of the lab, and compares them.
-// The model is written from SPEC.md and NOTES.md, and shares no logic with the server.
+// The model is written from SPEC.md, NOTES.md and the tickets, and shares no logic with the server.
 import json { Json }
 import random
 import time
 import server/scenarios { Reply, TestClient, day, kill, move_clock, start }
+import ../recall_scenes {
+  Verdict, acknowledge_for, acknowledge_own, expect_changed, expect_count_differs,
+}
 import ../scenes {
   Admitted, Job, add_standard, admit, correct_outside, expect_refusal, manager, of_customer,
   of_standard, outside_body, record_check, record_outside, review_flag, with_server, withdraw,
@@ -37,7 +40,8 @@ fn Sheet.amended(self) -> Int? {
 data Objection { status: Int, code: Text, about: Text? }
 
 data Checked { id: Text, standard: Int, at: Int, passed: Bool, withdraws: Text? }
-data Doubt { sheet: Int, check: Text, standard: Int, decision: Text? = none }
+data Doubt { sheet: Int, check: Text, standard: Int, decision: Text? = none, told: Told? = none }
+data Told { by: Text, note: Text? }
 
 data Model {
   standards: List<Text>,
@@ -180,6 +184,45 @@ fn Model.relied_on(self, sheet: Int, standard: Int, since: Int) -> Bool {
   })
 }
 
+const statuses: List<Text> = ["open", "cleared", "replaced", "acknowledged", "outstanding"]
+
+fn Model.status(self, doubt: Doubt) -> Text {
+  is_superseded =
+    @sheets[doubt.sheet].owner is :standard(standard) and @current(standard) != doubt.sheet
+  if doubt.decision is none { return "open" }
+  if doubt.decision == "cleared" { return "cleared" }
+  if @correction_of(doubt.sheet) is not none or is_superseded { return "replaced" }
+  if doubt.told is not none { "acknowledged" } else { "outstanding" }
+}
+
+// Which of a recall's flags are meant. `least` is an uncertainty and its unit.
+data Wish { status: Text? = none, owner: Owner? = none, least: (F64, Text)? = none }
+
+fn Model.fits(self, doubt: Doubt, recall: Str, wish: Wish) -> Bool {
+  sheet = @sheets[doubt.sheet]
+  if wish.least is some((least, unit)) and (sheet.unit != unit or sheet.uncertainty < least) {
+    return false
+  }
+
+  doubt.check == recall
+    and (wish.owner is none or wish.owner == sheet.owner)
+    and (wish.status is none or wish.status == @status(doubt))
+}
+
+data ShownRecall is Json { id: Text, standard: Text, counts: Map<Text, Int>, is_closed: Bool }
+
+// The recall as it is for one owner, or with none, for the whole lab.
+fn Model.recall(self, check: Checked, owner: Owner?) -> ShownRecall? {
+  found = @doubts.filter(it => @fits(it, check.id, Wish { owner })).map(it => @status(it))
+  if found.is_empty() { return none }
+  ShownRecall {
+    id: check.id,
+    standard: @standards[check.standard],
+    counts: Map.of(statuses, status => (status, found.count(it => it == status))),
+    is_closed: found.all(it => it is "cleared" | "replaced" | "acknowledged"),
+  }
+}
+
 // What a reader should be told of a certificate.
 data Shown is Json {
   id: Text,
@@ -194,7 +237,7 @@ data Shown is Json {
 }
 
 data ShownLink { certificate: Text }
-data ShownFlag { check: Text, standard: Text, review: ShownReview? }
+data ShownFlag { check: Text, standard: Text, review: ShownReview?, acknowledgement: Told? }
 data ShownReview { decision: Text }
 
 fn Model.id_of(self, sheet: Int?) -> Text? { @sheets[try sheet].id }
@@ -214,6 +257,7 @@ fn Model.shown(self, sheet: Int) -> Shown {
       check: it.check,
       standard: @standards[it.standard],
       review: it.decision.map(decision => ShownReview { decision }),
+      acknowledgement: it.told,
     }),
   }
 }
@@ -394,11 +438,88 @@ fn Game.review(edit self, decision: Str) {
   if doubt.decision is none { doubt.decision = decision }
 }
 
+fn Game.subject_id(self, owner: Owner) -> Text {
+  match owner {
+    :standard(n) => @model.standards[n]
+    :customer(n) => @customers[n].id
+  }
+}
+
+// It's usually the owner of a flagged certificate, and a figure that one of those states.
+fn Game.pick_wish(edit self, recall: Str) -> Wish {
+  doubt = @dice.choice(@model.doubts.filter(it => it.check == recall)) else return Wish {}
+  sheet = @model.sheets[doubt.sheet]
+  var wish = Wish {}
+  match @dice.below(8) {
+    0 => wish.owner = :customer(@dice.below(customer_count))
+    1..=3 => wish.owner = sheet.owner
+    else => {}
+  }
+
+  if @dice.below(2) == 0 { wish.least = (sheet.uncertainty, @pick_unit(sheet.unit)) }
+  wish
+}
+
+// It's usually right, if any flags fit.
+fn Game.pick_expected(edit self, recall: Str, wish: Wish) -> Int {
+  count = @model.doubts.count(it => @model.fits(it, recall, wish))
+  if count == 0 or @dice.below(5) == 0 { 1 + @dice.below(3) } else { count }
+}
+
+// The server has to change all the flags that fit if that's how many were expected, and else none.
+fn Game.settle_bulk(
+  edit self,
+  reply: Reply,
+  recall: Str,
+  wish: Wish,
+  expected: Int,
+  change: fn(edit Doubt),
+) {
+  fits = @model.doubts.map(it => @model.fits(it, recall, wish))
+  count = fits.count(it => it)
+  if count != expected { return expect_count_differs(reply, count) }
+  expect_changed(reply, count)
+  for at, is_chosen in fits {
+    if is_chosen { change(edit @model.doubts[at]) }
+  }
+}
+
+fn Game.review_in_bulk(edit self, decision: Str) {
+  recall = @dice.choice(@model.doubts.filter(it => it.decision is none))?.check else return
+  wish = Wish { ..@pick_wish(recall), status: "open" }
+  verdict = Verdict {
+    decision,
+    expected: @pick_expected(recall, wish),
+    subject: wish.owner.map(it => @subject_id(it)),
+    min_uncertainty: wish.least.map(it => it.0.to_fixed(9)),
+    unit: wish.least.map(it => it.1),
+  }
+
+  reply = verdict.send(recall)
+  @settle_bulk(reply, recall, wish, verdict.expected, doubt => doubt.decision = decision)
+}
+
+fn Game.acknowledge(edit self, at: Int) {
+  upheld = @dice.choice(@model.doubts.filter(it => it.decision == "upheld")) else return
+  (recall, owner) = (upheld.check, @model.sheets[upheld.sheet].owner)
+  wish = Wish { status: "outstanding", owner }
+  expected = @pick_expected(recall, wish)
+  (reply, told) = if owner is :customer(n) and @dice.below(3) != 0 {
+    customer = @customers[n]
+    (acknowledge_own(recall, customer.client, expected), Told { by: customer.id, note: none })
+  } else {
+    note = "call {at}"
+    (acknowledge_for(recall, @subject_id(owner), note, expected), Told { by: "quinn", note })
+  }
+
+  @settle_bulk(reply, recall, wish, expected, doubt => doubt.told = told)
+}
+
 // The pages are short, so that most lists take several. `path` ends with `?` or `&`.
-fn read_list<Item: Json + Owned>(reader: TestClient, path: Str) -> List<Item> {
+fn read_list<Item: Json + Owned>(reader: TestClient, path: Str, limit: Int = 4) -> List<Item> {
   var items = List<Item>(), from = ""
   loop {
-    page = json.parse(reader.get("{path}limit=4&from={from}").body)
+    page = json.parse(reader.get("{path}limit={limit}&from={from}").body)
     items.append(page.at("items").decode<List<Item>>())
     from = page.at("next").opt_text() else return items
   }
@@ -457,6 +578,59 @@ fn Game.compare_as_staff(self, reader: TestClient) {
     == open.map(it => OpenFlag { certificate: @model.sheets[it.sheet].id, check: it.check })
 }
 
+data ShownStatus is Json { id: Text, status: Text }
+data ShownCustomer is Json { id: Text, counts: Map<Text, Int> }
+
+fn Game.query_for(self, wish: Wish) -> Text {
+  var query = ""
+  if wish.status is some(status) { query.add("status={status}&") }
+  if wish.owner is some(owner) { query.add("subject={@subject_id(owner)}&") }
+  if wish.least is some((least, unit)) {
+    query.add("min_uncertainty={least.to_fixed(9)}&unit={unit}&")
+  }
+
+  query
+}
+
+// `customer` is none if the reader is staff.
+fn Game.compare_recalls(edit self, reader: TestClient, customer: Owner?) {
+  expect read_list<ShownRecall>(reader, "/recalls?")
+    == @model.checks.filter_map(it => @model.recall(it, customer))
+
+  unknown = reader.get("/recalls/unknown")
+  for check in copy @model.checks {
+    path = "/recalls/{check.id}"
+    reply = reader.get(path)
+    recall = @model.recall(check, customer) else {
+      expect reply.status() == 404 and reply.body == unknown.body
+      continue
+    }
+
+    expect json.decode<ShownRecall>(reply.body) == recall
+    visible = @model.doubts.filter(it => @model.fits(it, check.id, Wish { owner: customer }))
+    status = if @dice.below(2) == 0 { @dice.choice(statuses) } else { none }
+    for wish in [Wish {}, Wish { ..@pick_wish(check.id), status }] {
+      expect read_list<ShownStatus>(reader, "{path}/certificates?{@query_for(wish)}")
+        == visible
+          .filter(it => @model.fits(it, check.id, wish))
+          .map(it => ShownStatus { id: @model.sheets[it.sheet].id, status: @model.status(it) })
+    }
+
+    if customer is none { @compare_affected(reader, check) }
+  }
+}
+
+fn Game.compare_affected(self, reader: TestClient, check: Checked) {
+  var affected = List<ShownCustomer>()
+  for n, customer in @customers {
+    if @model.recall(check, :customer(n)) is some(theirs) {
+      affected.push(ShownCustomer { id: customer.id, counts: theirs.counts })
+    }
+  }
+
+  expect read_list<ShownCustomer>(reader, "/recalls/{check.id}/customers?", limit: 1) == affected
+}
+
 test "the server agrees with a plain model of the lab" (seed: u64) with scenarios {
   set_time_limit(120s)
   with_server(() => {
@@ -471,9 +645,9 @@ test "the server agrees with a plain model of the lab" (seed: u64) with scenario
     // The last standard begins with no certificate.
     for standard in 0..standard_count - 1 { game.record_outside(standard, standard) }
 
-    for at in standard_count..150 {
+    for at in standard_count..170 {
       standard = game.dice.below(standard_count)
-      match game.dice.below(40) {
+      match game.dice.below(45) {
         0..=5 => game.record_outside(at, standard)
         6..=17 => game.issue(at, :standard(standard))
         18..=26 => game.issue(at, :customer(game.dice.below(customer_count)))
@@ -481,7 +655,10 @@ test "the server agrees with a plain model of the lab" (seed: u64) with scenario
         31..=33 => game.check(at, standard, passed: false)
         34..=36 => game.review("cleared")
         37 => game.review("upheld")
-        38 => {
+        38 => game.review_in_bulk("cleared")
+        39..=40 => game.review_in_bulk("upheld")
+        41..=42 => game.acknowledge(at)
+        43 => {
           move_clock(day)
           game.model.today += 1
         }
@@ -494,5 +671,9 @@ test "the server agrees with a plain model of the lab" (seed: u64) with scenario
 
     for reader in [manager(), game.tom] { game.compare_as_staff(reader) }
     for customer in 0..customer_count { game.compare_as_customer(customer) }
+    game.compare_recalls(game.tom, none)
+    for customer in 0..customer_count {
+      game.compare_recalls(game.customers[customer].client, :customer(customer))
+    }
   })
 }
