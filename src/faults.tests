@@ -1,6 +1,9 @@
 // Requests that overlap, and a machine that fails beneath them.
 import tasks
 import server/scenarios { Reply }
+import ./recall_scenes {
+  Works, acknowledge_for, acknowledge_own, counts, counts_of, expect_changed, review_in_bulk,
+}
 import ./scenes {
   Bench, Job, Lab, certified_standard, is_flagged, manager, of_customer, record_check, reread,
   review_flag, with_server, withdraw,
@@ -76,6 +79,41 @@ test "of two failures that withdraw the same pass at once, only one is kept" {
   })
 }
 
+test "of two bulk reviews and a single one at once, only one is kept" {
+  with_server(() => {
+    works = Works()
+    k = works.fail_a()
+    statuses = simulate(only: [], () => tasks.map_index(3, i => match i {
+      0 => review_in_bulk(k, "cleared", 4).status()
+      1 => review_in_bulk(k, "upheld", 4).status()
+      else => review_flag(works.y, k, "cleared").status()
+    }))
+
+    outcomes = [counts(cleared: 4), counts(outstanding: 4), counts(open: 3, cleared: 1)]
+    expect statuses.sorted() == [201, 409, 409]
+    expect statuses.find(201) is some(winner) and counts_of(k) == outcomes[winner]
+  })
+}
+
+test "acknowledgements that race each other and a review each take just the one flag they expect" {
+  with_server(() => {
+    works = Works()
+    Works { bench, acme, z, .. } = works
+    k = works.fail_a()
+    expect review_flag(bench.x, k, "upheld").status() == 201
+    statuses = simulate(only: [], () => tasks.map_index(3, i => match i {
+      0 => acknowledge_own(k, acme.client, 1).status()
+      1 => acknowledge_for(k, acme.id, "telephoned", 1).status()
+      else => review_flag(z, k, "upheld").status()
+    }))
+
+    // If Z was upheld between them, each has acknowledged one flag.
+    accepted = statuses[..2].count(it => it == 201)
+    expect statuses[2] == 201 and statuses.all(it => it is 201 | 409)
+    expect counts_of(k, acme.client) == counts(acknowledged: accepted, outstanding: 2 - accepted)
+  })
+}
+
 fn issue_once(lab: Lab, standard: Str, key: Int) -> Reply {
   job = Job { subject: of_customer(lab.ann.id), standards: [standard] }
   job.send(lab.tom.with_header("idempotency-key", "key-{key}"))
@@ -104,5 +142,30 @@ test "whatever fails, a failed check is saved with all of its flags or not at al
     checks = manager().get(path).int_at("items.size")
     if reply.end is :status(201) { expect checks == 1 }
     expect manager().get("/open-flags").int_at("items.size") == 2 * checks
+  })
+}
+
+test "whatever fails, a bulk review is saved whole or not at all" {
+  with_server(() => {
+    k = Works().fail_a()
+    reply = simulate(() => review_in_bulk(k, "upheld", 4))
+    expect counts_of(k) == counts(outstanding: 4)
+      or (reply.end is not :status(201) and counts_of(k) == counts(open: 4))
+  })
+}
+
+test "whatever fails, an acknowledgement is saved whole or not at all, and is safe to retry" {
+  with_server(() => {
+    works = Works()
+    k = works.fail_a()
+    expect_changed(review_in_bulk(k, "upheld", 4), 4)
+    acme = works.acme.client.with_header("idempotency-key", "key")
+    reply = simulate(() => acknowledge_own(k, acme, 2))
+    done = counts(acknowledged: 2, outstanding: 2)
+    expect counts_of(k) == done
+      or (reply.end is not :status(201) and counts_of(k) == counts(outstanding: 4))
+
+    expect_changed(acknowledge_own(k, acme, 2), 2)
+    expect counts_of(k) == done
   })
 }
