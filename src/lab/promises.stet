@@ -5,7 +5,9 @@ import ./amending
 import ./chain
 import ./flagging
 import ./issuing
+import ./records { FlagKey }
 import ./state { State }
+import ./statuses
 
 // Each new certificate states its doubt and has a sound chain. New work takes its standards'
 // current figures, and an amendment takes its original's, as they've been corrected.
@@ -52,6 +54,18 @@ internal spec fn amendments_escape_no_flag(before: State, after: State) -> Bool 
           }
         }
       }
+    }
+  }
+}
+
+// A flag that's settled stays so, and a recorded check gets no more flags. So no recall reopens,
+// either for the lab or for any one customer.
+internal spec fn reopens_no_recall(before: State, after: State) -> Bool {
+  every key: FlagKey {
+    if before.flags.row(key) is not none {
+      if statuses.is_settled(before, key) { statuses.is_settled(after, key) }
+    } else {
+      before.checks.row(key.1) is none or after.flags.row(key) is none
     }
   }
 }

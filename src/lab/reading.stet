@@ -16,13 +16,13 @@ pub data Issued {
 }
 
 // Whether a certificate may be shown: a customer only sees those for their own instruments.
-spec fn is_for(viewer: Viewer, stored: Certificate) -> Bool {
+internal spec fn is_for(viewer: Viewer, stored: Certificate) -> Bool {
   viewer.role is not :customer
     or (stored.subject is :instrument(instrument) and instrument.customer == viewer.id)
 }
 
 // Whether it has the stored certificate, each of its flags and its correction, and nothing else.
-spec fn is_as_stored(state: State, id: Str, issued: Issued) -> Bool {
+internal spec fn is_as_stored(state: State, id: Str, issued: Issued) -> Bool {
   state.certificates.row(id) == issued.certificate
     and issued.is_flagged == not flagging.has_only_cleared_flags(state, id)
     and flagging.are_flags_on(state, id, issued.flags)

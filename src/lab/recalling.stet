@@ -6,25 +6,81 @@ import server/store { Page }
 import ../paging { Paging }
 import ./access { Viewer }
 import ./reading { Issued }
-import ./records { FlagKey, Unit }
+import ./records { Check, FlagKey, Unit }
 import ./state { State }
 import ./statuses { Counts, Status }
 import ./uncertainty { Uncertainty }
 
+// Whether it's one of the recall's flags, and the viewer may see it.
+internal spec fn is_in(state: State, viewer: Viewer, recall: Str, key: FlagKey) -> Bool {
+  key.1 == recall
+    and state.flags.row(key) is not none
+    and (viewer.role is not :customer
+      or (state.certificates.row(key.0) is some(stored) and reading.is_for(viewer, stored)))
+}
+
+internal spec fn has_no_repeats(keys: [FlagKey]) -> Bool {
+  every at, key in keys {
+    every earlier in 0..at { keys[earlier] != key }
+  }
+}
+
+// Whether these are just those flags, each once.
+spec fn are_flags_in(state: State, viewer: Viewer, recall: Str, keys: [FlagKey]) -> Bool {
+  has_no_repeats(keys) and every key: FlagKey { keys.has(key) == is_in(state, viewer, recall, key) }
+}
+
 fn raised_by(state: State, check: Str) -> List<FlagKey> {
+  claim has_no_repeats(result)
+  claim every key: FlagKey {
+    result.has(key) == (key.1 == check and state.flags.row(key) is not none)
+  }
+
   state.flags.all_with_key(it => it.check, check).keys()
 }
 
 // The flags on a customer's certificates. It doesn't walk anyone else's, or the wait would tell the
 // customer how many there are.
 fn own_flags(state: State, customer: Viewer) -> List<FlagKey> {
+  claim has_no_repeats(result)
+  claim if customer.role is :customer {
+    every key: FlagKey { result.has(key) == is_in(state, customer, key.1, key) }
+  }
+
+  var keys = List<FlagKey>()
   ids = state.certificates.all_with_key(it => it.subject, customer.id).keys()
-  flags = ids.flat_map(id => state.flags.all().under(id).keys())
-  flags.filter(key => customer.may_read(state.cited(key.0)))
+  for done, id in ids {
+    invariant has_no_repeats(keys)
+    invariant if customer.role is :customer {
+      every key: FlagKey {
+        keys.has(key) == (ids[..done].has(key.0) and is_in(state, customer, key.1, key))
+      }
+    }
+
+    invariant every key in keys { ids[..done].has(key.0) }
+
+    keys.append(flags_shown_on(state, customer, id))
+  }
+
+  keys
+}
+
+fn flags_shown_on(state: State, viewer: Viewer, id: Str) -> List<FlagKey> {
+  claim has_no_repeats(result)
+  claim every key: FlagKey {
+    result.has(key) == (key.0 == id and is_in(state, viewer, key.1, key))
+  }
+
+  keys = state.flags.all().under(id).keys()
+  if keys.is_empty() or viewer.may_read(state.cited(id)) { keys } else { [] }
 }
 
 // The recall's flags that the viewer may see. With none it gets 404, as an unknown id does.
 fn flags_in(state: State, viewer: Viewer, recall: Str) -> List<FlagKey> {
+  claim succeeds == any key: FlagKey { is_in(state, viewer, recall, key) }
+  claim if succeeds { are_flags_in(state, viewer, recall, result) }
+  claim if fails error.Error(refusal) { identical(refusal, error.not_found()) }
+
   keys = if viewer.role is :customer {
     own_flags(state, viewer).filter(key => key.1 == recall)
   } else {
@@ -37,7 +93,24 @@ fn flags_in(state: State, viewer: Viewer, recall: Str) -> List<FlagKey> {
 
 pub data Recall { standard: Text, counts: Counts }
 
+// Whether it sums up the flags that the viewer may see, of which there are some, and no others.
+spec fn is_summary(state: State, viewer: Viewer, id: Str, summary: Recall) -> Bool {
+  state.checks.row(id)?.standard == summary.standard
+    and any keys: [FlagKey] {
+      keys.size > 0
+        and are_flags_in(state, viewer, id, keys)
+        and statuses.are_counts_of(state, keys, summary.counts)
+    }
+    and summary.counts.is_closed() == every key: FlagKey {
+      if is_in(state, viewer, id, key) { statuses.is_settled(state, key) }
+    }
+}
+
 pub fn recall(state: State, viewer: Viewer, id: Str) -> Recall {
+  claim succeeds == any key: FlagKey { is_in(state, viewer, id, key) }
+  claim if succeeds { is_summary(state, viewer, id, result) }
+  claim if fails error.Error(refusal) { identical(refusal, error.not_found()) }
+
   counts = statuses.count(state, flags_in(state, viewer, id))
   check = state.checks.get(id) else panic("a flag is saved with its check, and none is removed")
   Recall { standard: check.standard, counts }
@@ -45,17 +118,39 @@ pub fn recall(state: State, viewer: Viewer, id: Str) -> Recall {
 
 // Oldest first.
 pub fn recalls(state: State, viewer: Viewer, paging: Paging) -> Page<(Text, Recall)> {
-  own = if viewer.role is :customer {
-    some(own_flags(state, viewer).group_by(it => it.1))
-  } else {
-    none
+  claim every (id, summary) in result.items { is_summary(state, viewer, id, summary) }
+
+  if viewer.role is not :customer {
+    return state.checks.all().page<(Text, Recall)>(paging.from, paging.limit, (id, check) => {
+      (id, try sum_up(state, check, raised_by(state, id)))
+    })
   }
 
+  own = own_flags_by_recall(state, viewer)
   state.checks.all().page<(Text, Recall)>(paging.from, paging.limit, (id, check) => {
-    keys = if own is some(by_recall) { try by_recall.get(id) } else { raised_by(state, id) }
-    if keys.is_empty() { return none }
-    (id, Recall { standard: check.standard, counts: statuses.count(state, keys) })
+    (id, try sum_up(state, check, try own.get(id)))
   })
+}
+
+fn sum_up(state: State, check: Check, keys: [FlagKey]) -> Recall? {
+  claim every viewer: Viewer, id: Text {
+    if result is some(summary)
+        and state.checks.row(id) == check
+        and are_flags_in(state, viewer, id, keys) {
+      is_summary(state, viewer, id, summary)
+    }
+  }
+
+  if keys.is_empty() { return none }
+  Recall { standard: check.standard, counts: statuses.count(state, keys) }
+}
+
+fn own_flags_by_recall(state: State, customer: Viewer) -> Map<Text, List<FlagKey>> {
+  claim if customer.role is :customer {
+    every recall, keys in result { are_flags_in(state, customer, recall, keys) }
+  }
+
+  own_flags(state, customer).group_by(it => it.1)
 }
 
 pub data Affected { name: Text, counts: Counts }
@@ -81,7 +176,30 @@ pub data Threshold { uncertainty: Uncertainty, unit: Unit }
 // A flag has to match each part that's given.
 pub data Filter { status: Status? = none, subject: Text? = none, at_least: Threshold? = none }
 
+// Whether the viewer may see this flag in the recall, and it's one that the filter asks for.
+internal spec fn is_wanted(
+  state: State,
+  viewer: Viewer,
+  recall: Str,
+  filter: Filter,
+  key: FlagKey,
+) -> Bool {
+  is_in(state, viewer, recall, key) and fits(state, key, filter)
+}
+
+spec fn fits(state: State, key: FlagKey, filter: Filter) -> Bool {
+  Filter { status, subject, at_least } = filter
+  state.certificates.row(key.0) is some(stored)
+    and (subject is none or subject == stored.subject.id())
+    and if status is some(wanted) { statuses.has_status(state, key, wanted) }
+    and if at_least is some(least) {
+      least.unit == stored.unit and least.uncertainty <= stored.uncertainty
+    }
+}
+
 fn matches(state: State, key: FlagKey, filter: Filter) -> Bool {
+  claim result == fits(state, key, filter)
+
   if filter.status is some(status) and statuses.status_of(state, key) != status { return false }
   certificate = state.cited(key.0)
   if filter.subject is some(subject) and certificate.subject.id() != subject { return false }
@@ -120,6 +238,16 @@ pub fn certificates(
   filter: Filter,
   paging: Paging,
 ) -> Page<(Text, Recalled)> {
+  claim succeeds == any key: FlagKey { is_in(state, viewer, recall, key) }
+  claim if fails error.Error(refusal) { identical(refusal, error.not_found()) }
+  claim if succeeds {
+    every (id, shown) in result.items {
+      is_wanted(state, viewer, recall, filter, (id, recall))
+        and reading.is_as_stored(state, id, shown.issued)
+        and statuses.has_status(state, (id, recall), shown.status)
+    }
+  }
+
   if viewer.role is :customer {
     _ = flags_in(state, viewer, recall)  // This fails unless it's one of theirs.
     own = state.certificates.all_with_key(it => it.subject, viewer.id)

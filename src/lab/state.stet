@@ -329,6 +329,7 @@ pub State is saved_state.Stored {
 
     acknowledger_is_allowed = flags.all_changes(before.flags, (key, old_row, new_row) => {
       acknowledgement = new_row?.acknowledgement else return true
+      if old_row?.acknowledgement == acknowledgement { return true }
       if old_row is none or statuses.status_of(before, key) is not :outstanding { return false }
       is_own = tx.role == Role.customer.level
         and before.certificates.get(key.0)?.subject is some(:instrument(instrument))
@@ -366,6 +367,8 @@ pub State is saved_state.Stored {
       proved require if promises.is_consistent(before) {
         promises.amendments_escape_no_flag(before, after)
       }
+
+      proved require promises.reopens_no_recall(before, after)
     }
   }
 }
