@@ -45,7 +45,11 @@ pub fn viewer_for(caller: SignedIn<Text>) -> Viewer {
 }
 
 // Whoever a change is made for.
-internal fn writer_for(tx: Tx) -> Viewer { Viewer { id: tx.user_id, role: role_at(tx.role) } }
+internal fn writer_for(tx: Tx) -> Viewer {
+  claim result.id == tx.user_id and result.role.level == tx.role
+
+  Viewer { id: tx.user_id, role: role_at(tx.role) }
+}
 
 internal fn Viewer.may_read(self, certificate: Certificate) -> Bool {
   match @role {

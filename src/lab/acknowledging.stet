@@ -3,9 +3,19 @@
 import error
 import server/saved_state { Tx }
 import ./access
+import ./flagging
 import ./recalling { Expected, Filter }
-import ./records { Acknowledgement, Justification }
+import ./records { Acknowledgement, Flag, FlagKey, Justification, Role }
 import ./state { State }
+
+spec fn may_ask(role: Int, subject: Text?, note: Text?) -> Bool {
+  match (subject, note) {
+    (none, none) => role == Role.customer.level
+    (some(_), some(text)) =>
+      role == Role.manager.level and not text.is_blank() and text.size <= 2_000
+    else => false
+  }
+}
 
 // Acknowledges all of one subject's outstanding flags in the recall, and returns how many that is.
 // A customer gives no subject or note, and a manager gives both.
@@ -17,6 +27,33 @@ pub fn acknowledge(
   note: Text?,
   expected: Expected,
 ) -> Int {
+  spec wanted = Filter { status: :outstanding, subject: subject else tx.user_id }
+  claim succeeds
+    == (may_ask(tx.role, subject, note)
+      and recalling.has_wanted(old state, access.writer_for(tx), recall, wanted, expected))
+  claim if succeeds { result == expected } else { identical(state, old state) }
+
+  // It acknowledges each wanted flag in the caller's name, and leaves every other as it was.
+  claim if succeeds {
+    every key: FlagKey {
+      if recalling.is_wanted(old state, access.writer_for(tx), recall, wanted, key) {
+        state.flags.row(key) is some(flag)
+          and (old state).flags.row(key) == Flag { ..flag, acknowledgement: none }
+          and flag.acknowledgement is some(given)
+          and given.by == tx.user_id
+          and given.at == tx.now
+          and given.note == note
+      } else {
+        state.flags.row(key) == (old state).flags.row(key)
+      }
+    }
+  }
+
+  // It never frees a certificate to be built on or amended.
+  claim every id: Text {
+    flagging.has_only_cleared_flags(state, id) == flagging.has_only_cleared_flags(old state, id)
+  }
+
   writer = access.writer_for(tx)
   var filter = Filter { status: :outstanding, subject: writer.id }
   var acknowledgement = Acknowledgement { by: tx.user_id, at: tx.now, note: none }

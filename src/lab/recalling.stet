@@ -19,11 +19,7 @@ internal spec fn is_in(state: State, viewer: Viewer, recall: Str, key: FlagKey) 
       or (state.certificates.row(key.0) is some(stored) and reading.is_for(viewer, stored)))
 }
 
-internal spec fn has_no_repeats(keys: [FlagKey]) -> Bool {
-  every at, key in keys {
-    every earlier in 0..at { keys[earlier] != key }
-  }
-}
+spec fn has_no_repeats(keys: [FlagKey]) -> Bool { keys.all_distinct(it => it) }
 
 // Whether these are just those flags, each once.
 spec fn are_flags_in(state: State, viewer: Viewer, recall: Str, keys: [FlagKey]) -> Bool {
@@ -213,6 +209,31 @@ pub type Expected = Int where it >= 1, "must be a whole number from 1 up"
 // Another number of flags match, so none was changed.
 pub data CountDiffers { count: Int }
 
+spec fn are_wanted(
+  state: State,
+  viewer: Viewer,
+  recall: Str,
+  filter: Filter,
+  keys: [FlagKey],
+) -> Bool {
+  has_no_repeats(keys) and every key: FlagKey {
+    keys.has(key) == is_wanted(state, viewer, recall, filter, key)
+  }
+}
+
+// Whether just this many flags are wanted.
+internal spec fn has_wanted(
+  state: State,
+  viewer: Viewer,
+  recall: Str,
+  filter: Filter,
+  count: Int,
+) -> Bool {
+  any keys: [FlagKey] {
+    keys.size == count and are_wanted(state, viewer, recall, filter, keys)
+  }
+}
+
 // The flags that a change is to be made to. It can't be undone, so the caller says how many they
 // mean, and one that has appeared since they looked isn't swept up.
 internal fn select(
@@ -222,7 +243,27 @@ internal fn select(
   filter: Filter,
   expected: Expected,
 ) -> List<FlagKey> {
+  claim if succeeds {
+    result.size == expected and are_wanted(state, viewer, recall, filter, result)
+  }
+
+  claim every keys: [FlagKey] {
+    if keys.size == expected and are_wanted(state, viewer, recall, filter, keys) { succeeds }
+  }
+
+  claim if fails CountDiffers(found) { has_wanted(state, viewer, recall, filter, found.count) }
+  claim if not any key: FlagKey { is_in(state, viewer, recall, key) } {
+    fails error.Error(refusal) and identical(refusal, error.not_found())
+  }
+
   keys = flags_in(state, viewer, recall).filter(key => matches(state, key, filter))
+  prove every others: [FlagKey] {
+    if are_wanted(state, viewer, recall, filter, others) { others.size == keys.size }
+  } by {
+    pigeonhole(keys, it => it, others)
+    pigeonhole(others, it => it, keys)
+  }
+
   if keys.size != expected { fail CountDiffers { count: keys.size } }
   keys
 }

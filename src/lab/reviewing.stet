@@ -52,12 +52,46 @@ pub data BulkReview {
   expected: Expected,
 }
 
+spec fn reviewed(flag: Flag, tx: Tx, bulk: BulkReview) -> Flag {
+  BulkReview { decision, reason, .. } = bulk
+  Flag { ..flag, review: Review { decision, reason, reviewed_at: tx.now, reviewed_by: tx.user_id } }
+}
+
 // Returns how many flags it reviewed.
 pub fn review_all(edit state: State, tx: Tx, recall: Str, bulk: BulkReview) -> Int {
+  spec wanted = Filter { status: :open, subject: bulk.subject, at_least: bulk.at_least }
+  claim succeeds
+    == (tx.role == Role.manager.level
+      and recalling.has_wanted(old state, access.writer_for(tx), recall, wanted, bulk.expected))
+  claim if succeeds { result == bulk.expected } else { identical(state, old state) }
+
+  // It gives each wanted flag the manager's review, and leaves every other as it was.
+  claim if succeeds {
+    every key: FlagKey {
+      if recalling.is_wanted(old state, access.writer_for(tx), recall, wanted, key) {
+        (old state).flags.row(key) is some(was) and state.flags.row(key) == reviewed(was, tx, bulk)
+      } else {
+        state.flags.row(key) == (old state).flags.row(key)
+      }
+    }
+  }
+
   access.permit(tx.role, :review_flag)
   filter = Filter { status: :open, subject: bulk.subject, at_least: bulk.at_least }
   keys = recalling.select(state, access.writer_for(tx), recall, filter, bulk.expected)
-  for key in keys { _ = review(edit state, tx, key, bulk.decision, bulk.reason) }
+  for done, key in keys {
+    invariant every other: FlagKey {
+      state.flags.row(other)
+        == if keys[..done].has(other) {
+          (old state).flags.row(other).map(was => reviewed(was, tx, bulk))
+        } else {
+          (old state).flags.row(other)
+        }
+    }
+
+    _ = review(edit state, tx, key, bulk.decision, bulk.reason)
+  }
+
   keys.size
 }
 
