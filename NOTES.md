@@ -2,9 +2,10 @@
 
 ## Open questions about the spec
 
-1. **May the manager's correction of an outside certificate have a later date than its original?**
-   We assume so. It's a copy of what the other lab wrote, and isn't an amendment. The alternative is
-   to refuse it with `later_date`, so that a mistyped date takes a new outside certificate.
+1. **Is the expanded uncertainty rounded up, or to the nearest?** We round up, so that it never
+   understates the doubt (rule 1). The ticket doesn't say, and its cases fit both. They differ on an
+   `uncertainty` such as 0.061, which shows "0.13", where the nearest to 0.122 is "0.12". Settle it
+   before customers see these figures, since a later change would break rule 11.
 
 ## Rules that must always hold
 
@@ -25,6 +26,9 @@
    reopens.
 10. A bulk review or an acknowledgement changes exactly the flags that it selects, all of them or
     none, and never overwrites an earlier one.
+11. A certificate shows the same expanded uncertainty to every reader, on every route, for good.
+    It's twice its `uncertainty`, rounded up to two significant figures.
+12. An expanded uncertainty never goes into another certificate's figures.
 
 ## Other rules
 
@@ -41,6 +45,7 @@ The owner has settled these:
   Its uncertainty may then be lower than its original's, and a failure in either chain flags it.
 - An amendment mustn't renew a standard without measuring. An amendment of a standard's certificate
   can't have a later `valid_until` than its original. A customer's may be amended to any date.
+- The manager's correction of an outside certificate may have a later date than its original.
 - Each failed check that flagged anything is a recall, and a certificate has a separate status in
   each recall that flags it. A customer's view of one is worked out from their own certificates.
 - Acknowledging lifts no flag. It never changes, and stays if the certificate is replaced. A flag
@@ -60,7 +65,7 @@ The rest are the builder's:
 - A certificate is in date through the whole of `valid_until`, in UTC by the server's clock. Only a
   correction may be issued with a date that has passed.
 - A certificate and the standards that it names must have the same unit, spelled the same way.
-  Nothing is converted, and no coverage factor is applied.
+  Nothing is converted.
 - A certificate is corrected at most once. After that, correct the correction.
 - A correction is for the same standard or customer as its original. Only an outside certificate
   corrects an outside certificate, and it corrects no other kind.
