@@ -6,4 +6,6 @@ limits src/main.stet
   may read $BACKUP_SENT
   // `including` lets an operator link a subfolder to another disk, which they name in MORE_DATA.
   may edit ($DATA or data) including $MORE_DATA
+  // An expanded uncertainty is only for showing, and mustn't go into another certificate's figures.
+  only src/views may use src/expanded.stet
   nobody may use saved_state.Tx.skip_proof

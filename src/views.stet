@@ -1,6 +1,7 @@
 // A certificate and its flags, as clients see them.
 import json { Json }
 import time { Date }
+import ./expanded { coverage_factor, expand }
 import ./lab/reading { Issued }
 import ./lab/records { Acknowledgement, Contribution, Flag, Outside, Reference, Review, Subject }
 import ./lab/uncertainty { Uncertainty }
@@ -11,6 +12,8 @@ pub data CertificateView {
   measurement: Text,
   unit: Text,
   uncertainty: Text,
+  coverage_factor: Int,
+  expanded_uncertainty: Text,
   contributions: List<ContributionView>,
   standards: List<ReferenceView>,
   outside: Outside?,
@@ -47,6 +50,10 @@ pub fn certificate(id: Str, issued: Issued) -> CertificateView {
     issued.flags[at] == (check, Flag { standard, raised_at, review, acknowledgement })
   }
 
+  // Nothing but its own uncertainty, which never changes, decides its expanded one.
+  claim result.coverage_factor == 2
+    and result.expanded_uncertainty == expand(issued.certificate.uncertainty).text()
+
   stored = issued.certificate
   CertificateView {
     id,
@@ -54,6 +61,8 @@ pub fn certificate(id: Str, issued: Issued) -> CertificateView {
     measurement: stored.measurement,
     unit: stored.unit,
     uncertainty: figure(stored.uncertainty),
+    coverage_factor,
+    expanded_uncertainty: expand(stored.uncertainty).text(),
     contributions: stored.contributions.map(contribution),
     standards: stored.references.map(reference),
     outside: stored.outside,
