@@ -41,13 +41,15 @@ fn show(caller: SignedIn<Text>, request: Request, id: Str) -> CertificateView {
 }
 
 fn issue(caller: Staff<Text>, request: Request, draft: Draft) -> Response {
-  database.write(request, caller, (state, tx) => {
+  response = database.write(request, caller, (state, tx) => {
     (id, certificate) = issuing.issue(edit state, edit tx, draft) catch Refusal(refusal) {
       return refuse(refusal)
     }
 
     Created(views.certificate(id, Issued { certificate })).respond()
   })
+
+  up_to_date(response)
 }
 
 data NewOutsideCertificate is Json {
@@ -76,7 +78,7 @@ fn add_outside(
     corrects,
   }
 
-  database.write(request, caller, (state, tx) => {
+  response = database.write(request, caller, (state, tx) => {
     (certificate_id, certificate) = issuing.record_outside(
       edit state,
       edit tx,
@@ -88,6 +90,15 @@ fn add_outside(
 
     Created(views.certificate(certificate_id, Issued { certificate })).respond()
   })
+
+  up_to_date(response)
+}
+
+// A repeated request gets its first reply, which an older build may have saved.
+fn up_to_date(take response: Response) -> Response {
+  if not response.is_repeat or response.status != 201 { return response }
+  saved = response.bytes()?.utf8() else panic("a certificate's reply is plain JSON")
+  http.json(201, views.with_expanded_uncertainty(saved)).as_repeat()
 }
 
 data RefusalView is Json { error: Text, message: Text, about: Text? }

@@ -129,3 +129,25 @@ test "a certificate says all that was sent for it, and who issued it and when" {
     expect seen.text_at("issued_by") == tom.id and seen.is_time_near("issued_at", 0s)
   })
 }
+
+test "a repeated request gets its first reply" {
+  with_server(() => {
+    (lab, block) = (Lab(), certified_standard())
+    job = Job { subject: of_customer(lab.ann.id), standards: [block], measurement: "<1 \"µm\"\n" }
+    for (sender, path, body) in [
+      (lab.tom, "/certificates", json.encode(job)),
+      (manager(), "/standards/{block}/outside-certificates", outside_body()),
+    ] {
+      client = sender.with_header("idempotency-key", "key")
+      (first, again) = (client.post(path, body), client.post(path, body))
+      expect again.status() == 201 and again.body == first.body and again.contains("x-already-done")
+    }
+  })
+}
+
+test "a reply that was saved without an expanded uncertainty is repeated with one" {
+  repeated = up_to_date(http.json(201, `{"id":"X","uncertainty":"0.13"}`).as_repeat())
+  expect repeated.status == 201 and repeated.is_repeat
+  expect repeated.bytes()?.utf8()
+    == `{"id":"X","uncertainty":"0.13","coverage_factor":2,"expanded_uncertainty":"0.26"}`
+}

@@ -77,6 +77,17 @@ pub fn certificate(id: Str, issued: Issued) -> CertificateView {
   }
 }
 
+// Gives a certificate's JSON the two fields that older builds didn't write.
+pub fn with_expanded_uncertainty(saved: Str) -> Text {
+  var shown = json.Tree.read_json(saved) else panic("a certificate was shown as JSON")
+  uncertainty = json.try_decode<Stated>(saved)?.uncertainty else panic("it had an uncertainty")
+  _ = shown.put("coverage_factor", :number(json.Number.from_int(coverage_factor)))
+  _ = shown.put("expanded_uncertainty", :text(expand(uncertainty).text()))
+  shown.json()
+}
+
+data Stated is Json { uncertainty: Uncertainty }
+
 fn contribution(stored: Contribution) -> ContributionView {
   ContributionView { source: stored.source, uncertainty: figure(stored.uncertainty) }
 }
