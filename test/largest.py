@@ -105,7 +105,8 @@ try:
     largest["contributions"] += [{"source": longest(200), "uncertainty": 0}] * 44
     for _ in range(200):
         assert call(tom, "/certificates", largest)["uncertainty"] == "8000000"
-    assert len(list(every_item("/certificates"))) == 250
+    expanded = [item["expanded_uncertainty"] for item in every_item("/certificates")]
+    assert expanded == ["2000000"] * 50 + ["16000000"] * 200
 
     # The largest amendment, after each certificate that it cites has been corrected many times.
     original = call(tom, "/certificates", largest)

@@ -36,6 +36,19 @@ fn Sheet.amended(self) -> Int? {
   if @measured_again == false { @corrects } else { none }
 }
 
+// Counts up through the numbers with two figures, to the first that covers twice the uncertainty.
+fn Sheet.expanded(self) -> Text {
+  if @uncertainty == 0.0 { return "0" }
+  for power in -10..=8 {
+    for figures in 10..=99 {
+      number = "{figures}e{power}".to_float() else panic("that's a number")
+      if number >= 2.0 * @uncertainty { return number.to_fixed(max(-power, 0)) }
+    }
+  }
+
+  panic("no uncertainty is that large")
+}
+
 // A true reason to refuse a certificate, with the id of what's at fault.
 data Objection { status: Int, code: Text, about: Text? }
 
@@ -227,6 +240,8 @@ fn Model.recall(self, check: Checked, owner: Owner?) -> ShownRecall? {
 data Shown is Json {
   id: Text,
   unit: Text,
+  coverage_factor: Int,
+  expanded_uncertainty: Text,
   valid_until: Text,
   standards: List<ShownLink>,
   corrects: Text?,
@@ -247,6 +262,8 @@ fn Model.shown(self, sheet: Int) -> Shown {
   Shown {
     id,
     unit,
+    coverage_factor: 2,
+    expanded_uncertainty: @sheets[sheet].expanded(),
     valid_until: date_of(last_day),
     standards: cites.map(it => ShownLink { certificate: @sheets[it].id }),
     corrects: @id_of(corrects),
@@ -578,7 +595,7 @@ fn Game.compare_as_staff(self, reader: TestClient) {
     == open.map(it => OpenFlag { certificate: @model.sheets[it.sheet].id, check: it.check })
 }
 
-data ShownStatus is Json { id: Text, status: Text }
+data ShownStatus is Json { id: Text, expanded_uncertainty: Text, status: Text }
 data ShownCustomer is Json { id: Text, counts: Map<Text, Int> }
 
 fn Game.query_for(self, wish: Wish) -> Text {
@@ -611,9 +628,11 @@ fn Game.compare_recalls(edit self, reader: TestClient, customer: Owner?) {
     status = if @dice.below(2) == 0 { @dice.choice(statuses) } else { none }
     for wish in [Wish {}, Wish { ..@pick_wish(check.id), status }] {
       expect read_list<ShownStatus>(reader, "{path}/certificates?{@query_for(wish)}")
-        == visible
-          .filter(it => @model.fits(it, check.id, wish))
-          .map(it => ShownStatus { id: @model.sheets[it.sheet].id, status: @model.status(it) })
+        == visible.filter(it => @model.fits(it, check.id, wish)).map(it => ShownStatus {
+          id: @model.sheets[it.sheet].id,
+          expanded_uncertainty: @model.sheets[it.sheet].expanded(),
+          status: @model.status(it),
+        })
     }
 
     if customer is none { @compare_affected(reader, check) }
