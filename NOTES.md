@@ -66,6 +66,8 @@ The rest are the builder's:
   correction may be issued with a date that has passed.
 - A certificate and the standards that it names must have the same unit, spelled the same way.
   Nothing is converted.
+- A request that's repeated with its `Idempotency-Key` shows the expanded uncertainty, even if its
+  first reply was from before certificates had one.
 - A certificate is corrected at most once. After that, correct the correction.
 - A correction is for the same standard or customer as its original. Only an outside certificate
   corrects an outside certificate, and it corrects no other kind.
