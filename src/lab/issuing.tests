@@ -1,7 +1,9 @@
-import server/scenarios { day, move_clock }
+import server/scenarios { day, kill, move_clock, start }
+import ../recall_scenes { counts, counts_of, is_closed }
 import ../scenes {
-  Bench, Job, Lab, admit, certificate_of, certified_standard, correct_outside, expect_refusal,
-  is_flagged, of_customer, of_standard, outside_body, record_check, reread, with_server,
+  Bench, Job, Lab, admit, certificate_of, certified_standard, contributing, correct_outside,
+  expect_refusal, is_flagged, of_customer, of_standard, outside_body, record_check, reread,
+  review_flag, with_server,
 }
 
 with scenarios
@@ -92,5 +94,62 @@ test "a correction that's measured again needs a sound chain, and leaves its ori
 
     correction = Job { ..fix, standards: [certified_standard()] }.send(lab.tom)
     expect is_flagged(original) and not is_flagged(correction)
+  })
+}
+
+test "measuring a standard again is its latest calibration, whichever certificate that corrects" {
+  with_server(() => {
+    Bench { lab, b, b1, b_job, x_job, .. } = Bench()
+    b2 = b_job.send(lab.tom)
+    x = x_job.send(lab.tom)
+    expect b2.text_at("uncertainty") == "0.05" and x.text_at("uncertainty") == "0.13"
+
+    b3 = lab.measure_again(b1, Job { ..b_job, contributions: contributing(5) })
+    expect b3.text_at("uncertainty") == "5.00009"
+    y = x_job.send(lab.tom)
+    expect y.text_at("uncertainty") == "5.001529767" and y.text_at("expanded_uncertainty") == "11"
+    expect y.text_at("standards.0.certificate") == b3.text_at("id")
+    expect reread(b2).body == b2.body and reread(x).body == x.body
+
+    amendment = lab.amend(x.text_at("id"), x_job)
+    expect amendment.text_at("standards.0.certificate") == b2.text_at("id")
+    expect amendment.text_at("uncertainty") == "0.13"
+
+    expect lab.amend(b2.text_at("id"), b_job).status() == 201
+    expect certificate_of(b) == b3.text_at("id")
+    kill()
+    start([])
+    expect certificate_of(b) == b3.text_at("id")
+  })
+}
+
+test "amending an older certificate, or correcting an older outside one, is no new measurement" {
+  with_server(() => {
+    Bench { lab, b, b1, b_job, x_job, .. } = Bench()
+    b2 = b_job.send(lab.tom).text_at("id")
+    expect lab.amend(b1, Job { ..b_job, contributions: contributing(0.09) }).status() == 201
+    expect certificate_of(b) == b2 and x_job.send(lab.tom).text_at("uncertainty") == "0.13"
+
+    c = certified_standard("0.01")
+    c1 = certificate_of(c)
+    c2 = scenes.record_outside(c, outside_body("0.02")).text_at("id")
+    expect correct_outside(c, c1, outside_body("0.5")).status() == 201
+    expect certificate_of(c) == c2
+  })
+}
+
+test "measuring a standard again replaces its flagged certificate, even by correcting another" {
+  with_server(() => {
+    Bench { lab, a, b1, b_job, x_job, .. } = Bench()
+    _ = record_check(a, "passed")
+    b2 = b_job.send(lab.tom).text_at("id")
+    k = record_check(a, "failed").text_at("id")
+    expect review_flag(b2, k, "upheld").status() == 201
+    expect counts_of(k) == counts(outstanding: 1)
+
+    _ = record_check(a, "passed")
+    expect lab.measure_again(b1, b_job).status() == 201
+    expect counts_of(k) == counts(replaced: 1) and is_closed(k)
+    expect x_job.send(lab.tom).status() == 201
   })
 }
