@@ -70,11 +70,11 @@ fn Model.as_corrected(self, sheet: Int) -> Int {
   @as_corrected(@correction_of(sheet) else return sheet)
 }
 
-// The latest calibration of the standard, as it has been corrected.
+// The latest measurement of the standard, as it has been amended or corrected.
 fn Model.current(self, standard: Int) -> Int? {
-  @as_corrected(
-    try @sheets.find_last_where(it => it.owner == :standard(standard) and it.corrects is none)
-  )
+  @as_corrected(try @sheets.find_last_where(it => {
+    it.owner == :standard(standard) and (it.corrects is none or it.measured_again == true)
+  }))
 }
 
 fn Model.standards_of(self, sheet: Int) -> List<Int> {

@@ -25,6 +25,19 @@ internal spec fn issues_soundly(before: State, after: State, today: Date) -> Boo
   }
 }
 
+// Nobody has measured a standard since the certificate that new work would cite for it was issued.
+// Each certificate is of a measurement, except an amendment or a correction of an outside one.
+internal spec fn ignores_no_measurement(state: State) -> Bool {
+  every id: Text {
+    if state.certificates.row(id) is some(certificate)
+        and certificate.subject is :standard(own)
+        and certificate.amends() is none
+        and (certificate.outside is none or certificate.corrects is none) {
+      state.standards.row(own.standard)?.certificate is some(current) and id <= current
+    }
+  }
+}
+
 // Each new failure has flagged the work since its standard's last good check, and no other.
 internal spec fn flags_exactly(before: State, after: State) -> Bool {
   every id: Text {
@@ -107,7 +120,9 @@ internal spec fn is_consistent(state: State) -> Bool {
     and has_every_withdrawn_check(state)
 }
 
-pub proof fn a_new_lab_is_consistent() { claim is_consistent(State {}) }
+pub proof fn a_new_lab_is_consistent() {
+  claim is_consistent(State {}) and ignores_no_measurement(State {})
+}
 
 // New work never takes another standard's figures, or those that are known to be wrong.
 spec fn has_sound_current_certificates(state: State) -> Bool {

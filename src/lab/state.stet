@@ -362,6 +362,10 @@ pub State is saved_state.Stored {
         promises.is_consistent(after)
       }
 
+      proved require if promises.ignores_no_measurement(before) and ids_are_in_order {
+        promises.ignores_no_measurement(after)
+      }
+
       proved require promises.issues_soundly(before, after, time.date(tx.now))
       proved require if promises.is_consistent(before) { promises.flags_exactly(before, after) }
       proved require if promises.is_consistent(before) {
