@@ -29,6 +29,8 @@
 11. A certificate shows the same expanded uncertainty to every reader, on every route, for good.
     It's twice its `uncertainty`, rounded up to two significant figures.
 12. An expanded uncertainty never goes into another certificate's figures.
+13. New work on a standard takes its uncertainty from the standard's latest measurement, as that has
+    been amended or corrected.
 
 ## Other rules
 
@@ -60,7 +62,8 @@ The rest are the builder's:
 - A good check lifts no flag, and clearing a standard's flag doesn't clear those further down.
 - Each failed check raises its own flags, even on work that was cleared after an earlier failure.
 - Checks have no schedule, so a standard that's overdue for one can still be used.
-- New work relies on a standard's latest calibration, as it has been corrected.
+- A standard's correction that's measured again becomes current even if its date has passed. New
+  work on that standard is then refused until it's calibrated again.
 - A chain is circular if it holds any certificate, old or new, for the standard being calibrated.
 - A certificate is in date through the whole of `valid_until`, in UTC by the server's clock. Only a
   correction may be issued with a date that has passed.

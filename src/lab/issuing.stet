@@ -307,8 +307,9 @@ fn save(edit state: State, edit tx: Tx, certificate: Certificate) -> Text {
   state.certificates.insert(id, certificate)
   if certificate.subject is :standard(own) {
     _ = state.standards.update(own.standard, standard => {
-      // Correcting an older certificate mustn't displace a newer calibration.
-      if certificate.corrects is none or certificate.corrects == standard.certificate {
+      // A correction that measures nothing mustn't displace a newer calibration.
+      is_calibration = certificate.corrects is none or certificate.measured_again == true
+      if is_calibration or certificate.corrects == standard.certificate {
         standard.certificate = id
       }
     })

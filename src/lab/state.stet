@@ -293,7 +293,10 @@ pub State is saved_state.Stored {
       certificate = row else return true
       :standard(own) = certificate.subject else return true
       was = before.standards.get(own.standard)?.certificate
-      is_latest = certificate.corrects is none or certificate.corrects == was
+      is_latest = certificate.corrects is none
+        or certificate.measured_again == true
+        or certificate.corrects == was
+
       standards.get(own.standard) is some(standard)
         and standard.certificate == if is_latest { some(id) } else { was }
     })

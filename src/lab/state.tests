@@ -282,8 +282,13 @@ test "an amendment never renews a standard" {
 
   valid_until = original.valid_until.plus_days(days) else panic("it's near 1970")
   correction = Certificate { ..original, corrects: "c2", measured_again, valid_until }
-  expect is_allowed_after(before, :technician, state => state.certificates.put(new_id, correction))
-    == (measured_again or days < 1 or subject == of_customer("ann"))
+  expect (measured_again or days < 1 or subject == of_customer("ann"))
+    == is_allowed_after(before, :technician, state => {
+      state.certificates.put(new_id, correction)
+      if measured_again and subject is :standard(_) {
+        state.standards.put("u", Standard { ..block, certificate: new_id })
+      }
+    })
 }
 
 test "a standard is on its latest calibration, as it has been corrected" {
@@ -294,6 +299,20 @@ test "a standard is on its latest calibration, as it has been corrected" {
       state.certificates.put(new_id, outside_certificate(of_standard("u"), corrects))
       state.standards.put("u", Standard { ..block, certificate: current })
     })
+}
+
+test "a standard takes up a correction of an older certificate just if it was measured again" {
+  (measured_again, current) = (each(true, false), each("u2", new_id))
+  var before = State {}
+  before.standards.put("u", Standard { ..block, certificate: "u2" })
+  before.certificates.put("c1", certificate_citing([]))
+  calibration = Certificate { ..certificate_citing(["c1"]), subject: of_standard("u") }
+  for id in ["u1", "u2"] { before.certificates.put(id, calibration) }
+
+  expect (measured_again == (current == new_id)) == is_allowed_after(before, :technician, state => {
+    state.certificates.put(new_id, Certificate { ..calibration, corrects: "u1", measured_again })
+    state.standards.put("u", Standard { ..block, certificate: current })
+  })
 }
 
 test "a standard never goes back to an older certificate, or takes another's" {
