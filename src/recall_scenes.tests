@@ -68,8 +68,8 @@ pub data Verdict {
 
 pub Verdict is Json { expected as "expect" }
 
-pub fn Verdict.send(self, recall: Str, by: TestClient = manager()) -> Reply {
-  by.post("/recalls/{recall}/reviews", json.encode(self))
+pub fn Verdict.send(self, recall: Str, by: TestClient = manager(), query: Str = "") -> Reply {
+  by.post("/recalls/{recall}/reviews{query}", json.encode(self))
 }
 
 pub fn review_in_bulk(recall: Str, decision: Str, expected: Int) -> Reply {
@@ -85,13 +85,14 @@ pub fn acknowledge_for(
   note: Str?,
   expected: Int,
   by: TestClient = manager(),
+  query: Str = "",
 ) -> Reply {
   body = json.encode(Acknowledging { subject, note, expected })
-  by.post("/recalls/{recall}/acknowledgements", body)
+  by.post("/recalls/{recall}/acknowledgements{query}", body)
 }
 
-pub fn acknowledge_own(recall: Str, customer: TestClient, expected: Int) -> Reply {
-  acknowledge_for(recall, none, none, expected, customer)
+pub fn acknowledge_own(recall: Str, customer: TestClient, expected: Int, query: Str = "") -> Reply {
+  acknowledge_for(recall, none, none, expected, customer, query)
 }
 
 pub fn expect_changed(reply: Reply, count: Int) {

@@ -1,8 +1,11 @@
 import json
 import server/scenarios
-import ./recall_scenes { Works, counts, counts_of, ids_at, is_closed }
+import ./recall_scenes {
+  Verdict, Works, acknowledge_own, counts, counts_of, expect_changed, ids_at, is_closed,
+}
 import ./scenes {
-  Bench, certified_standard, manager, record_check, record_outside, review_flag, with_server,
+  Bench, Lab, admit, certified_standard, manager, record_check, record_outside, review_flag,
+  with_server,
 }
 
 with scenarios
@@ -123,5 +126,58 @@ test "staff see whom a recall affects, in the order that the customers were adde
     for id in [bench.p1[..], "unknown"] {
       expect manager().get("/recalls/{id}/customers").status() == 404
     }
+  })
+}
+
+fn expect_query_refused(reply: scenarios.Reply) {
+  expect reply.status() == 400 and reply.text_at("message").contains("filters go in the body")
+}
+
+test "a bulk review with a filter in its URL clears nobody's flag" {
+  with_server(() => {
+    (lab, bolt, a) = (Lab(), admit("bolt", "customer"), certified_standard("0.03"))
+    _ = lab.certify([a])
+    of_bolt = Lab { ..lab, ann: bolt }.certify([a]).text_at("id")
+    k = record_check(a, "failed").text_at("id")
+    for query in ["?subject={lab.ann.id}", "?min_uncertainty=1&unit=um", "?subjet=x", "?subject="] {
+      for expected in [2, 1] {
+        reply = Verdict { decision: "cleared", expected }.send(k, query: query)
+        expect counts_of(k) == counts(open: 2)
+        expect_query_refused(reply)
+      }
+    }
+
+    expect_changed(Verdict { decision: "cleared", expected: 1, subject: lab.ann.id }.send(k), 1)
+    expect ids_at("/recalls/{k}/certificates?status=open") == [of_bolt]
+  })
+}
+
+test "an acknowledgement with a filter in its URL is refused, whatever the recall" {
+  with_server(() => {
+    (lab, bolt, a) = (Lab(), admit("bolt", "customer").client, certified_standard("0.03"))
+    x = lab.certify([a]).text_at("id")
+    k = record_check(a, "failed").text_at("id")
+    expect review_flag(x, k, "upheld").status() == 201
+
+    query = "?min_uncertainty=1&unit=um"
+    refused = acknowledge_own(k, lab.ann.client, 1, query)
+    expect counts_of(k) == counts(outstanding: 1)
+    expect_query_refused(refused)
+    for recall in [k[..], "unknown"] {
+      reply = acknowledge_own(recall, bolt, 1, query)
+      expect reply.status() == 400 and reply.body == refused.body
+    }
+
+    expect_changed(acknowledge_own(k, lab.ann.client, 1), 1)
+  })
+}
+
+test "a list or a single review ignores a query parameter that it doesn't know" {
+  with_server(() => {
+    works = Works()
+    k = works.fail_a()
+    expect ids_at("/recalls/{k}/certificates?stat=cleared").size == 4
+    path = "/certificates/{works.y}/flags/{k}/review?subjet=x"
+    expect manager().post(path, `{"decision":"cleared","reason":"Fine."}`).status() == 201
   })
 }
