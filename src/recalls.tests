@@ -2,6 +2,7 @@ import json
 import server/scenarios
 import ./recall_scenes {
   Verdict, Works, acknowledge_own, counts, counts_of, expect_changed, ids_at, is_closed,
+  review_in_bulk,
 }
 import ./scenes {
   Bench, Lab, admit, certified_standard, manager, record_check, record_outside, review_flag,
@@ -179,5 +180,58 @@ test "a list or a single review ignores a query parameter that it doesn't know" 
     expect ids_at("/recalls/{k}/certificates?stat=cleared").size == 4
     path = "/certificates/{works.y}/flags/{k}/review?subjet=x"
     expect manager().post(path, `{"decision":"cleared","reason":"Fine."}`).status() == 201
+  })
+}
+
+// A request that would change both of Acme's flags in a recall.
+data BulkChange { recall: Text, by: scenarios.TestClient, route: Text, fields: Text }
+
+fn each_bulk_change() -> BulkChange {
+  works = Works()
+  recall = works.fail_a()
+  for id in [works.bench.b1, works.y] { expect review_flag(id, recall, "cleared").status() == 201 }
+  (by, route, fields) = each(
+    (manager(), "reviews", Text(`"decision":"cleared","reason":"Fine.",`)),
+    (manager(), "acknowledgements", `"subject":"` + works.acme.id + `","note":"Told.",`),
+    (works.acme.client, "acknowledgements", Text("")),
+  )
+
+  if route == "acknowledgements" { expect_changed(review_in_bulk(recall, "upheld", 2), 2) }
+  BulkChange { recall, by, route, fields }
+}
+
+fn BulkChange.send(self, query: Str = "", more_fields: Str = "") -> scenarios.Reply {
+  @by.post("/recalls/{@recall}/{@route}{query}", `{` + more_fields + @fields + `"expect":2}`)
+}
+
+test "a filter that fits no flag lets no flag change, whether it's in the URL or the body" {
+  with_server(() => {
+    change = each_bulk_change()
+    before = counts_of(change.recall)
+    for (query, fields) in [
+      ("?subject=nobody", `"subject":"nobody",`),
+      ("?subject=nobody&subject=", `"subject":"nobody","subject":null,`),
+      ("?min_uncertainty=9&unit=um", `"min_uncertainty":9,"unit":"um",`),
+      ("?min_uncertainty=9", `"min_uncertainty":9,`),
+      ("?unit=mm", `"unit":"mm",`),
+      ("?status=replaced", `"status":"replaced",`),
+    ] {
+      for reply in [change.send(query), change.send(more_fields: fields)] {
+        expect reply.status() != 201 and counts_of(change.recall) == before
+      }
+    }
+
+    expect_changed(change.send(), 2)
+  })
+}
+
+test "a change to many flags refuses any query parameter" (name: Text, value: Text?) {
+  with_server(() => {
+    change = each_bulk_change()
+    parameter = name.percent_encode() + (value.map(it => "={it.percent_encode()}") else "")
+    if not parameter.is_empty() { expect_query_refused(change.send("?{parameter}")) }
+
+    // The flags are still there to change, and a bare `?` has no parameter.
+    expect_changed(change.send("?"), 2)
   })
 }
