@@ -31,6 +31,7 @@
 12. An expanded uncertainty never goes into another certificate's figures.
 13. New work on a standard takes its uncertainty from the standard's latest measurement, as that has
     been amended or corrected.
+14. A bulk review or an acknowledgement never ignores a filter that was sent with it.
 
 ## Other rules
 
@@ -80,7 +81,9 @@ The rest are the builder's:
   certificates that subject has.
 - An amendment's date is compared with that of the certificate that it corrects. So once a
   standard's date has been amended to an earlier one, only measuring again moves it back.
-- A filter, `subject` or `note` that's null counts as not sent, and so does an empty one in a query.
+- A filter, `subject` or `note` that's null counts as not sent, and so does an empty one in a
+  list's query.
+- On a bulk review or an acknowledgement, a `?` with nothing after it isn't a query parameter.
 - A manager's acknowledgement without `subject` or `note` gets 400.
 - A `subject` that has nothing in a recall matches nothing, whether or not it exists.
 - On a recall's routes, a 403 comes before a 404, and doesn't depend on the recall.

@@ -2,7 +2,7 @@
 import error
 import format
 import json { Json }
-import server/http { Created, Reply, Request, Response, SignedIn, Staff }
+import server/http { Created, Later, Reply, Request, Response, SignedIn, Staff }
 import server/verbs { Verbs }
 import ./checks
 import ./lab/access
@@ -99,6 +99,16 @@ fn list_customers(
   })
 }
 
+// Reads a request to change many flags. The list of them takes its filters in the URL, so a caller
+// may well put one there, and ignoring it would change the wrong flags for good.
+fn body_alone<Body: http.Input>(request: Request, body: Later<Body>) -> Body {
+  if request.target().cut('?') is (_, some(query)) and not query.is_empty() {
+    fail error.bad_request("This route takes no query parameters: filters go in the body.")
+  }
+
+  body.read()
+}
+
 data CountView is Json { count: Int }
 
 // It's shaped like the server's other errors, with the true count added.
@@ -126,8 +136,9 @@ data NewReviews {
 
 NewReviews is Json { expected as "expect" }
 
-fn review(caller: Staff<Text>, request: Request, id: Str, new: NewReviews) -> Response {
-  NewReviews { decision, reason, expected, subject, min_uncertainty, unit } = new
+fn review(caller: Staff<Text>, request: Request, id: Str, new: Later<NewReviews>) -> Response {
+  NewReviews { decision, reason, expected, subject, min_uncertainty, unit } =
+    body_alone(request, new)
   at_least = threshold(min_uncertainty, unit)
   bulk = BulkReview { decision, reason, subject, at_least, expected }
   database.write(request, caller, (state, tx) => {
@@ -143,9 +154,9 @@ fn acknowledge(
   caller: SignedIn<Text>,
   request: Request,
   id: Str,
-  new: NewAcknowledgements,
+  new: Later<NewAcknowledgements>,
 ) -> Response {
-  NewAcknowledgements { expected, subject, note } = new
+  NewAcknowledgements { expected, subject, note } = body_alone(request, new)
   database.write(request, caller, (state, tx) => {
     respond_with_count(() => acknowledging.acknowledge(edit state, tx, id, subject, note, expected))
   })
