@@ -1,7 +1,7 @@
 // Helpers for the tests that run the real server on a simulated network, disk and clock.
 import json { Json }
 import server/scenarios { Reply, TestClient, as_user }
-import ./lab/records { Contribution, Instrument, OwnStandard, Subject }
+import ./lab/records { Contribution, Instrument, Name, OwnStandard, Subject }
 import ./lab/uncertainty { Uncertainty }
 import ./main
 
@@ -66,8 +66,8 @@ pub fn correct_outside(standard: Str, original: Str, body: Str = outside_body())
 
 pub fn of_standard(standard: Str) -> Subject { :standard(OwnStandard { standard }) }
 
-pub fn of_customer(customer: Str) -> Subject {
-  :instrument(Instrument { customer, description: "micrometer" })
+pub fn of_customer(customer: Str, description: Name = "micrometer") -> Subject {
+  :instrument(Instrument { customer, description })
 }
 
 // The body of a request for a certificate.

@@ -153,3 +153,31 @@ test "measuring a standard again replaces its flagged certificate, even by corre
     expect x_job.send(lab.tom).status() == 201
   })
 }
+
+test "only measuring the same instrument again settles its flag, and an amendment may rename it" {
+  with_server(() => {
+    (lab, bolt, a) = (Lab(), admit("bolt", "customer"), certified_standard("0.03"))
+    job = Job { subject: of_customer(lab.ann.id, "Gauge 1"), standards: [a] }
+    x = job.send(lab.tom).text_at("id")
+    k = record_check(a, "failed").text_at("id")
+    expect review_flag(x, k, "upheld").status() == 201
+    _ = record_check(a, "passed")
+
+    other = of_customer(lab.ann.id, each("Gauge 2", "gauge 1", "Gauge 1 "))
+    refused = lab.measure_again(x, Job { ..job, subject: other })
+    expect_refusal(refused, 422, "different_instrument")
+    expect refused.text_at("about") == x
+    of_bolt = Job { ..job, subject: of_customer(bolt.id, "Gauge 2") }
+    expect_refusal(lab.measure_again(x, of_bolt), 422, "wrong_original")
+    expect counts_of(k) == counts(outstanding: 1)
+
+    y = lab.measure_again(x, job).text_at("id")
+    expect is_closed(k)
+
+    renamed = Job { ..job, subject: of_customer(lab.ann.id, "Gauge 1, serial 88") }
+    z = lab.amend(y, renamed).text_at("id")
+    expect_refusal(lab.measure_again(y, renamed), 409, "already_corrected")
+    expect_refusal(lab.measure_again(z, job), 422, "different_instrument")
+    expect lab.measure_again(z, renamed).status() == 201
+  })
+}
