@@ -11,7 +11,7 @@ import ../scenes {
   Admitted, Job, add_standard, admit, correct_outside, expect_refusal, manager, of_customer,
   of_standard, outside_body, record_check, record_outside, review_flag, with_server, withdraw,
 }
-import ./records { Contribution }
+import ./records { Contribution, Name }
 
 const standard_count = 5
 const customer_count = 3
@@ -24,6 +24,7 @@ data Sheet {
   id: Text = "",
   at: Int,
   owner: Owner,
+  description: Name? = none,  // of a customer's instrument
   cites: List<Int>,
   unit: Text,
   last_day: Int,
@@ -174,6 +175,12 @@ fn Model.objections(self, wanted: Sheet, used: [Int]) -> List<Objection> {
     original = @sheets[sheet]
     if original.owner != wanted.owner or original.cites.is_empty() != used.is_empty() {
       found.push(Objection { status: 422, code: "wrong_original", about: original.id })
+    }
+
+    if original.owner == wanted.owner
+        and wanted.measured_again == true
+        and original.description != wanted.description {
+      found.push(Objection { status: 422, code: "different_instrument", about: original.id })
     }
 
     if @correction_of(sheet) is not none {
@@ -374,6 +381,15 @@ fn Game.pick_standards(edit self, owner: Owner, amended: Int?) -> List<Int> {
   used
 }
 
+const descriptions: List<Name> = ["Gauge 1", "gauge 1", "Gauge 2"]
+
+// A correction usually has its original's.
+fn Game.pick_description(edit self, corrects: Int?) -> Name {
+  blind = descriptions[@dice.below(descriptions.size)]
+  if @dice.below(2) == 0 { return blind }
+  @model.sheets[corrects else return blind].description else blind
+}
+
 fn Game.issue(edit self, at: Int, owner: Owner) {
   corrects = if @dice.below(2) == 0 { @pick_original(owner, is_outside: false) } else { none }
   measured_again = if corrects is none { none } else { some(@dice.below(3) == 0) }
@@ -393,10 +409,11 @@ fn Game.issue(edit self, at: Int, owner: Owner) {
     uncertainty: if n == 0 { 4 } else { 0.5 },
   })
 
+  description = @pick_description(corrects)
   job = Job {
     subject: match owner {
       :standard(n) => of_standard(@model.standards[n])
-      :customer(n) => of_customer(@customers[n].id)
+      :customer(n) => of_customer(@customers[n].id, description)
     },
     standards: used.map(it => @model.standards[it]),
     unit,
@@ -408,7 +425,8 @@ fn Game.issue(edit self, at: Int, owner: Owner) {
 
   parts = own.map(it => F64(it.uncertainty)) + cites.map(it => @model.sheets[it].uncertainty)
   uncertainty = parts.sum(it => it * it).sqrt()
-  wanted = Sheet { at, owner, cites, unit, last_day, corrects, measured_again, uncertainty }
+  var wanted = Sheet { at, owner, cites, unit, last_day, corrects, measured_again, uncertainty }
+  if owner is :customer(_) { wanted.description = description }
   @settle(job.send(@tom), wanted, used)
 }
 

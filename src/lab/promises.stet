@@ -71,6 +71,19 @@ internal spec fn amendments_escape_no_flag(before: State, after: State) -> Bool 
   }
 }
 
+// A correction settles its original's upheld flags. So while a flag may yet be upheld, or has been,
+// a correction of any kind is for the very same instrument or standard.
+internal spec fn replaces_like_with_like(before: State, after: State) -> Bool {
+  every id: Text {
+    if before.certificates.row(id) is none
+        and after.certificates.row(id) is some(correction)
+        and correction.corrects is some(original)
+        and not flagging.has_only_cleared_flags(before, original) {
+      before.certificates.row(original)?.subject == correction.subject
+    }
+  }
+}
+
 // A flag that's settled stays so, and a recorded check gets no more flags. So no recall reopens,
 // either for the lab or for any one customer.
 internal spec fn reopens_no_recall(before: State, after: State) -> Bool {

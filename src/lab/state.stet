@@ -375,6 +375,7 @@ pub State is saved_state.Stored {
         promises.amendments_escape_no_flag(before, after)
       }
 
+      proved require promises.replaces_like_with_like(before, after)
       proved require promises.reopens_no_recall(before, after)
     }
   }
