@@ -32,6 +32,7 @@
 13. New work on a standard takes its uncertainty from the standard's latest measurement, as that has
     been amended or corrected.
 14. A bulk review or an acknowledgement never ignores a filter that was sent with it.
+15. Measuring one instrument never settles a flag on one with another description.
 
 ## Other rules
 
@@ -75,6 +76,8 @@ The rest are the builder's:
 - A certificate is corrected at most once. After that, correct the correction.
 - A correction is for the same standard or customer as its original. Only an outside certificate
   corrects an outside certificate, and it corrects no other kind.
+- Measuring again is refused for its standards, its chain or `already_corrected` before it's refused
+  for `different_instrument`.
 - A customer gets 404 for anyone else's certificate, including those of the lab's standards. Their
   own shows each standard's name and uncertainty.
 - A customer who lists any other subject gets an empty list, and can't tell from the wait how many

@@ -120,10 +120,20 @@ spec fn renews_standard(state: State, draft: Draft) -> Bool {
     and draft.valid_until > original.valid_until
 }
 
+// Whether it corrects one instrument's certificate by measuring another.
+spec fn measures_another(state: State, draft: Draft) -> Bool {
+  draft.subject is :instrument(measured)
+    and draft.measured_again == true
+    and draft.corrects is some(id)
+    and state.certificates.row(id)?.subject is some(:instrument(was))
+    and measured.description != was.description
+}
+
 spec fn is_sound_work(state: State, draft: Draft, references: [Reference], today: Date) -> Bool {
   (draft.corrects is not none or not draft.measured_again)
     and are_as_named(state, references, draft)
     and not renews_standard(state, draft)
+    and not measures_another(state, draft)
     and chain.is_sound_chain(state, references, draft.subject, today)
     and uncertainty.fits(
       draft.contributions.map(it => it.uncertainty) + references.map(it => it.uncertainty)
@@ -298,6 +308,11 @@ fn save(edit state: State, edit tx: Tx, certificate: Certificate) -> Text {
   check_subject(state, certificate.subject)
   if certificate.corrects is some(original) {
     check_correction(state, certificate.subject, certificate.outside is not none, original)
+
+    // Only an amendment may change an instrument's description.
+    if certificate.measured_again == true and certificate.subject != state.cited(original).subject {
+      fail Refusal { reason: :different_instrument, about: original }
+    }
   } else if certificate.valid_until < time.date(tx.now) {
     // A correction may have a past date, since its original may have expired, or should have.
     fail Refusal { reason: :already_expired }

@@ -7,6 +7,7 @@ pub table Reason       | status: u16 | message: Str {
   not_a_correction     | 422         | "measured_again is only for a correction."
   wrong_original       | 422         | "The original is for someone else, or from another lab."
   already_corrected    | 409         | "That certificate has been corrected. Correct its correction."
+  different_instrument | 422         | "Measuring again needs the original's exact description."
   different_standards  | 422         | "An amendment has to name its original's standards."
   later_date           | 422         | "An amendment can't move a standard's valid_until later."
   unit_mismatch        | 422         | "A standard's certificate is in another unit."
