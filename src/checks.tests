@@ -1,6 +1,7 @@
 import server/scenarios
 import ./scenes {
-  Lab, certified_standard, expect_refusal, manager, record_check, record_outside, with_server,
+  Lab, certified_standard, expect_refusal, flagged_by, manager, record_check, record_outside,
+  with_server,
 }
 
 with scenarios
@@ -36,5 +37,21 @@ test "a standard that failed can't be used until it passes a check, even with a 
 
     _ = record_check(block, "passed")
     expect lab.certify([block]).status() == 201
+  })
+}
+
+test "a check whose note is null is recorded, just as one with no note is" {
+  with_server(() => {
+    (lab, a) = (Lab(), certified_standard("0.03"))
+    path = "/standards/{a}/checks"
+    pass = manager().post(path, `{"outcome":"passed","note":null}`)
+    expect pass.status() == 201
+    expect pass.json_at("note") == record_check(a, "passed").json_at("note")
+
+    x = lab.certify([a]).text_at("id")
+    failure = manager().post(path, `{"outcome":"failed","note":null}`)
+    expect failure.status() == 201 and flagged_by(failure) == [x]
+    expect_refusal(lab.certify([a]), 409, "failed_standard")
+    expect manager().post(path, `{"outcome":"failed","note":7}`).status() == 400
   })
 }
