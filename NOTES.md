@@ -84,8 +84,8 @@ The rest are the builder's:
   certificates that subject has.
 - An amendment's date is compared with that of the certificate that it corrects. So once a
   standard's date has been amended to an earlier one, only measuring again moves it back.
-- A filter, `subject` or `note` that's null counts as not sent, and so does an empty one in a
-  list's query.
+- A body's optional field that's null counts as not sent, and so does an empty one in a list's
+  query.
 - On a bulk review or an acknowledgement, a `?` with nothing after it isn't a query parameter.
 - A manager's acknowledgement without `subject` or `note` gets 400.
 - A `subject` that has nothing in a recall matches nothing, whether or not it exists.

@@ -42,12 +42,12 @@ fn list(caller: Staff<Text>, request: Request, id: Str, paging: Paging) -> Listi
   database.read(request, state => listing(checking.history(state, caller, id, paging), view))
 }
 
-data NewCheck is Json { outcome: Outcome, note: Note = "", withdraws: Text? }
+data NewCheck is Json { outcome: Outcome, note: Note?, withdraws: Text? }
 
 fn record(caller: Staff<Text>, request: Request, id: Str, new: NewCheck) -> Response {
   database.write(request, caller, (state, tx) => {
     (check_id, check) =
-      checking.record(edit state, edit tx, id, new.outcome, new.note, new.withdraws)
+      checking.record(edit state, edit tx, id, new.outcome, new.note else "", new.withdraws)
     Created(view(check_id, check)).respond()
   })
 }

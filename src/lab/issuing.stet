@@ -28,7 +28,7 @@ pub data Draft is Json {
   standards: StandardIds,
   valid_until: Date,
   corrects: Text?,
-  measured_again: Bool = false,
+  measured_again: Bool?,
 }
 
 internal spec fn states_its_doubt(certificate: Certificate) -> Bool {
@@ -71,7 +71,7 @@ spec fn is_as_drafted(certificate: Certificate, draft: Draft) -> Bool {
     contributions,
     valid_until,
     corrects,
-    measured_again: if corrects is none { none } else { some(measured_again) },
+    measured_again: if corrects is none { none } else { some(measured_again == true) },
     outside: none,
   }
 }
@@ -80,7 +80,7 @@ spec fn is_as_drafted(certificate: Certificate, draft: Draft) -> Bool {
 // original had them for an amendment.
 spec fn are_as_named(state: State, references: [Reference], draft: Draft) -> Bool {
   amending.are_to(references, draft.standards)
-    and if draft.corrects is some(original) and not draft.measured_again {
+    and if draft.corrects is some(original) and draft.measured_again != true {
       amending.may_amend(state, original, references, draft.unit)
     } else {
       references.all(it => is_current(state, it, draft.unit))
@@ -114,7 +114,7 @@ spec fn may_save(
 // Whether it's an amendment that would keep a standard in date for longer than its original does.
 spec fn renews_standard(state: State, draft: Draft) -> Bool {
   draft.subject is :standard(_)
-    and not draft.measured_again
+    and draft.measured_again != true
     and draft.corrects is some(id)
     and state.certificates.row(id) is some(original)
     and draft.valid_until > original.valid_until
@@ -130,7 +130,7 @@ spec fn measures_another(state: State, draft: Draft) -> Bool {
 }
 
 spec fn is_sound_work(state: State, draft: Draft, references: [Reference], today: Date) -> Bool {
-  (draft.corrects is not none or not draft.measured_again)
+  (draft.corrects is not none or draft.measured_again != true)
     and are_as_named(state, references, draft)
     and not renews_standard(state, draft)
     and not measures_another(state, draft)
@@ -173,7 +173,10 @@ pub fn issue(edit state: State, edit tx: Tx, draft: Draft) -> (Text, Certificate
   }
 
   access.permit(tx.role, :issue)
-  if draft.measured_again and draft.corrects is none { fail Refusal { reason: :not_a_correction } }
+  if draft.measured_again == true and draft.corrects is none {
+    fail Refusal { reason: :not_a_correction }
+  }
+
   references = references_for(state, draft)
   chain.check(state, references, draft.subject, time.date(tx.now))
 
@@ -187,7 +190,7 @@ pub fn issue(edit state: State, edit tx: Tx, draft: Draft) -> (Text, Certificate
     uncertainty: uncertainty.combine(parts) else fail Refusal { reason: :too_large },
     outside: none,
     corrects: draft.corrects,
-    measured_again: draft.corrects.map(_ => draft.measured_again),
+    measured_again: draft.corrects.map(_ => draft.measured_again == true),
     valid_until: draft.valid_until,
     issued_at: tx.now,
     issued_by: tx.user_id,
@@ -197,7 +200,7 @@ pub fn issue(edit state: State, edit tx: Tx, draft: Draft) -> (Text, Certificate
 }
 
 fn references_for(state: State, draft: Draft) -> List<Reference> {
-  if draft.corrects is some(original) and not draft.measured_again {
+  if draft.corrects is some(original) and draft.measured_again != true {
     // If it's the wrong certificate to correct, its standards and flags are beside the point.
     check_subject(state, draft.subject)
     check_correction(state, draft.subject, is_outside: false, original)
