@@ -290,21 +290,45 @@ pub fn certificates(
   }
 
   if viewer.role is :customer {
-    _ = flags_in(state, viewer, recall)  // This fails unless it's one of theirs.
     own = state.certificates.all_with_key(it => it.subject, viewer.id)
-    own.page<(Text, Recalled)>(paging.from, paging.limit, (id, _) => {
+    page = own.page<(Text, Recalled)>(paging.from, paging.limit, (id, _) => {
       (id, try listed(state, viewer, (id, recall), filter))
     })
+
+    // Any item shows that the recall is theirs, so only an empty page needs the long search.
+    if page.items.is_empty() {
+      if not has_own_flag(state, viewer, recall) { fail error.not_found() }
+    } else {
+      prove is_in(state, viewer, recall, (page.items[0].0, recall))
+    }
+
+    page
   } else {
     if state.flags.count_by(it => it.check, recall) == 0 { fail error.not_found() }
     flags = state.flags.all_with_key(it => it.check, recall)
     flags.page<(Text, Recalled)>(paging.from, paging.limit, (key, _) => {
-      (key.0, try listed(state, viewer, key, filter))
+      (key.0, try listed(state, viewer, (key.0, recall), filter))
     })
   }
 }
 
+// Like `own_flags`, it goes through all of the customer's certificates and nobody else's.
+fn has_own_flag(state: State, customer: Viewer, recall: Str) -> Bool {
+  claim if customer.role is :customer {
+    result == any key: FlagKey { is_in(state, customer, recall, key) }
+  }
+
+  ids = state.certificates.all_with_key(it => it.subject, customer.id).keys()
+  ids.any(id => state.flags.has((id, recall)) and customer.may_read(state.cited(id)))
+}
+
 fn listed(state: State, viewer: Viewer, key: FlagKey, filter: Filter) -> Recalled? {
+  claim if result is some(shown) {
+    is_wanted(state, viewer, key.1, filter, key)
+      and reading.is_as_stored(state, key.0, shown.issued)
+      and statuses.has_status(state, key, shown.status)
+  }
+
   if not state.flags.has(key) or not matches(state, key, filter) { return none }
   issued = try reading.shown_to(viewer, state, key.0, state.cited(key.0))
   Recalled { issued, status: statuses.status_of(state, key) }
