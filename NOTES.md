@@ -2,10 +2,11 @@
 
 ## Open questions about the spec
 
-1. **Is the expanded uncertainty rounded up, or to the nearest?** We round up, so that it never
-   understates the doubt (rule 1). The ticket doesn't say, and its cases fit both. They differ on an
-   `uncertainty` such as 0.061, which shows "0.13", where the nearest to 0.122 is "0.12". Settle it
-   before customers see these figures, since a later change would break rule 11.
+1. **Must a customer be within twice the manager's time even if a recall flagged only a few of their
+   very many certificates?** We take it to be about recalls that are long to read. Their list still
+   passes over their unflagged certificates, so 50 flags among 50,000 take them 0.07 seconds, and the
+   manager 0.004. Skipping those would take a customer stored with each flag, old ones included, and
+   would change the `next` in their replies.
 
 ## Rules that must always hold
 
@@ -54,6 +55,13 @@ The owner has settled these:
   each recall that flags it. A customer's view of one is worked out from their own certificates.
 - Acknowledging lifts no flag. It never changes, and stays if the certificate is replaced. A flag
   that's upheld later needs its own.
+- The expanded uncertainty is rounded up.
+- A repeated request shows its first reply, without later flags.
+- A list ignores a query parameter that it doesn't know.
+- A correction from before there were amendments counts as new work.
+- A replacement settles a flag even if it has expired.
+- A review or a failed check can't be undone.
+- Two standards may have the same name.
 
 The rest are the builder's:
 

@@ -1,5 +1,8 @@
 # Reviews
 
+The bugs in the two reviews of 2027-01-06 have since been fixed, and the owner has settled their
+questions. NOTES.md and README.md say what holds today.
+
 ## 2027-01-06, at aa9bd0d
 
 One small bug. I saw no wrong figure, missed flag, leak between customers or panic.
