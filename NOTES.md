@@ -1,13 +1,5 @@
 # Notes
 
-## Open questions about the spec
-
-1. **Must a customer be within twice the manager's time even if a recall flagged only a few of their
-   very many certificates?** We take it to be about recalls that are long to read. Their list still
-   passes over their unflagged certificates, so 50 flags among 50,000 take them 0.07 seconds, and the
-   manager 0.004. Skipping those would take a customer stored with each flag, old ones included, and
-   would change the `next` in their replies.
-
 ## Rules that must always hold
 
 1. A certificate never understates its doubt. Its uncertainty is the root of the sum of the squares
@@ -92,8 +84,8 @@ The rest are the builder's:
   certificates that subject has.
 - An amendment's date is compared with that of the certificate that it corrects. So once a
   standard's date has been amended to an earlier one, only measuring again moves it back.
-- A body's optional field that's null counts as not sent, and so does an empty one in a list's
-  query.
+- A body's optional field that's null counts as not sent, and so does an empty filter in a list's
+  query. An empty `limit` gets 400.
 - On a bulk review or an acknowledgement, a `?` with nothing after it isn't a query parameter.
 - A manager's acknowledgement without `subject` or `note` gets 400.
 - A `subject` that has nothing in a recall matches nothing, whether or not it exists.
