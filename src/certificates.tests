@@ -1,9 +1,9 @@
 import json
-import server/scenarios
+import server/scenarios { kill, start }
 import ./lab/records { Contribution }
 import ./scenes {
   Job, Lab, certified_standard, of_customer, of_standard, add_standard, admit, expect_refusal,
-  manager, outside_body, record_outside, with_server,
+  certificate_of, correct_outside, manager, outside_body, record_check, record_outside, with_server,
 }
 
 with scenarios
@@ -25,6 +25,18 @@ test "a manager records another lab's certificate, which becomes the standard's 
     expect manager().get("/standards/{block}").text_at("certificate") == newer
     expect manager().get("/certificates?subject={block}").int_at("items.size") == 2
     expect manager().get("/certificates").int_at("items.size") == 3
+  })
+}
+
+test "an outside certificate has one contribution, and may be corrected to a later date" {
+  with_server(() => {
+    a = certified_standard("0.03")
+    shown = manager().get("/certificates/{certificate_of(a)}")
+    expect shown.json_at("standards") == "[]"
+    expect shown.json_at("contributions") == `[{"source":"National Lab","uncertainty":"0.03"}]`
+
+    correction = correct_outside(a, shown.text_at("id"), outside_body("0.03", "2099-06-01"))
+    expect correction.status() == 201 and certificate_of(a) == correction.text_at("id")
   })
 }
 
@@ -142,6 +154,24 @@ test "a repeated request gets its first reply" {
       (first, again) = (client.post(path, body), client.post(path, body))
       expect again.status() == 201 and again.body == first.body and again.contains("x-already-done")
     }
+  })
+}
+
+test "a repeated request doesn't show a later flag, even after a restart" {
+  with_server(() => {
+    (lab, a) = (Lab(), certified_standard("0.03"))
+    job = Job { subject: of_customer(lab.ann.id), standards: [a] }
+    tom = lab.tom.with_header("idempotency-key", "key")
+    x = job.send(tom)
+    _ = record_check(a, "failed")
+    kill()
+    start([])
+
+    again = job.send(tom)
+    expect again.status() == 201 and again.body == x.body and again.json_at("is_flagged") == "false"
+    listed = lab.ann.client.get("/certificates")
+    expect listed.int_at("items.size") == 1 and listed.text_at("items.0.id") == x.text_at("id")
+    expect listed.json_at("items.0.is_flagged") == "true"
   })
 }
 

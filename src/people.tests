@@ -1,5 +1,5 @@
 import server/scenarios { anonymous, count_writes_containing, kill, start }
-import ./scenes { admit, manager, with_server, with_token }
+import ./scenes { admit, expect_refusal, manager, with_server, with_token }
 
 with scenarios
 
@@ -51,5 +51,17 @@ test "a token stops working once a manager revokes or replaces it" {
     expect renewed.get("/people").status() == 401
     expect manager().get("/people").json_at("items.0.has_token") == "false"
     expect manager().delete("/people/nobody/token").status() == 404
+  })
+}
+
+test "repeating a request whose reply had a token shows no token, and adds nobody" {
+  with_server(() => {
+    (client, cole) =
+      (manager().with_header("idempotency-key", "key"), `{"name":"Cole","role":"customer"}`)
+    expect client.post("/people", cole).status() == 201
+    expect_refusal(client.post("/people", cole), 409, "already_done")
+
+    listed = manager().get("/people")
+    expect listed.int_at("items.size") == 1 and listed.text_at("items.0.name") == "Cole"
   })
 }

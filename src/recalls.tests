@@ -5,8 +5,8 @@ import ./recall_scenes {
   review_in_bulk,
 }
 import ./scenes {
-  Bench, Lab, admit, certified_standard, manager, record_check, record_outside, review_flag,
-  with_server,
+  Bench, Job, Lab, admit, certified_standard, manager, of_customer, record_check, record_outside,
+  review_flag, with_server,
 }
 
 with scenarios
@@ -233,5 +233,50 @@ test "a change to many flags refuses any query parameter" (name: Text, value: Te
 
     // The flags are still there to change, and a bare `?` has no parameter.
     expect_changed(change.send("?"), 2)
+  })
+}
+
+test "a replacement that has already expired closes a recall" {
+  with_server(() => {
+    (lab, a) = (Lab(), certified_standard("0.03"))
+    job = Job { subject: of_customer(lab.ann.id), standards: [a] }
+    x = job.send(lab.tom).text_at("id")
+    k = record_check(a, "failed").text_at("id")
+    expect review_flag(x, k, "upheld").status() == 201
+    _ = record_check(a, "passed")
+
+    expect lab.measure_again(x, Job { ..job, valid_until: "2020-01-01" }).status() == 201
+    for reader in [manager(), lab.ann.client] {
+      expect is_closed(k, reader) and counts_of(k, reader) == counts(replaced: 1)
+    }
+  })
+}
+
+test "a filter that matches nothing gives an empty list, but only in a recall of one's own" {
+  with_server(() => {
+    (lab, bolt, a) = (Lab(), admit("bolt", "customer").client, certified_standard("0.03"))
+    for _ in 0..2 { expect lab.certify([a]).status() == 201 }
+    path = "/recalls/{record_check(a, "failed").text_at("id")}/certificates?status=cleared"
+    for reader in [lab.ann.client, manager()] {
+      empty = reader.get(path)
+      expect empty.status() == 200 and empty.body == `{"items":[],"next":null}`
+    }
+
+    (hidden, unknown) = (bolt.get(path), bolt.get("/recalls/unknown/certificates?status=cleared"))
+    expect hidden.status() == 404 and unknown.status() == 404 and hidden.body == unknown.body
+  })
+}
+
+test "an empty filter counts as not sent, but a limit has to be from 1 to 200" {
+  with_server(() => {
+    (lab, a) = (Lab(), certified_standard("0.03"))
+    (x, y) = (lab.certify([a]).text_at("id"), lab.certify([a]).text_at("id"))
+    path = "/recalls/{record_check(a, "failed").text_at("id")}/certificates"
+    expect ids_at("{path}?status=&subject=", lab.ann.client) == [x, y]
+    expect ids_at("{path}?limit=1", lab.ann.client) == [x]
+    expect ids_at("{path}?limit=200", lab.ann.client) == [x, y]
+    for limit in ["0", "201", ""] {
+      expect lab.ann.client.get("{path}?limit={limit}").status() == 400
+    }
   })
 }

@@ -18,6 +18,11 @@ pub fn with_token(name: Str, token: Str) -> TestClient {
 
 pub fn manager() -> TestClient { with_token("quinn", manager_token) }
 
+// Adds a field to the end of a JSON object. `value` is JSON too.
+pub fn with_field(object: Str, name: Str, value: Str) -> Text {
+  object.trim_suffix("}") + ",{json.quote(name)}:{value}" + `}`
+}
+
 pub data Admitted { id: Text, client: TestClient }
 
 pub fn admit(name: Str, role: Str) -> Admitted {
@@ -144,6 +149,11 @@ pub fn Lab.measure_again(self, original: Str, job: Job) -> Reply {
 
 pub fn expect_refusal(reply: Reply, status: Int, code: Str) {
   expect reply.status() == status and reply.text_at("error") == code
+}
+
+pub fn expect_refusal_about(reply: Reply, status: Int, code: Str, about: Str) {
+  expect_refusal(reply, status, code)
+  expect reply.text_at("about") == about
 }
 
 pub fn record_check(standard: Str, outcome: Str) -> Reply {

@@ -1,9 +1,10 @@
+import json
 import server/scenarios { day, kill, move_clock, start }
 import ../recall_scenes { counts, counts_of, is_closed }
 import ../scenes {
   Bench, Job, Lab, admit, certificate_of, certified_standard, contributing, correct_outside,
-  expect_refusal, is_flagged, of_customer, of_standard, outside_body, record_check, reread,
-  review_flag, with_server,
+  expect_refusal, expect_refusal_about, is_flagged, of_customer, of_standard, outside_body,
+  record_check, reread, review_flag, with_field, with_server,
 }
 
 with scenarios
@@ -179,5 +180,94 @@ test "only measuring the same instrument again settles its flag, and an amendmen
     expect_refusal(lab.measure_again(y, renamed), 409, "already_corrected")
     expect_refusal(lab.measure_again(z, job), 422, "different_instrument")
     expect lab.measure_again(z, renamed).status() == 201
+  })
+}
+
+test "measuring a standard again makes that its current certificate, even if it has expired" {
+  with_server(() => {
+    Bench { lab, b, b1, b_job, x_job, .. } = Bench()
+    expect b_job.send(lab.tom).status() == 201
+    b3 = lab.measure_again(b1, Job { ..b_job, valid_until: "2020-01-01" }).text_at("id")
+    expect certificate_of(b) == b3
+    expect_refusal_about(x_job.send(lab.tom), 409, "expired_chain", b3)
+
+    expect b_job.send(lab.tom).status() == 201
+    expect x_job.send(lab.tom).text_at("uncertainty") == "0.13"
+  })
+}
+
+test "a correction whose measured_again is null is an amendment" {
+  with_server(() => {
+    (lab, a) = (Lab(), certified_standard("0.03"))
+    job = Job { subject: of_customer(lab.ann.id, "Gauge 1"), standards: [a] }
+    x = lab.tom.post("/certificates", with_field(json.encode(job), "measured_again", "null"))
+    expect x.json_at("measured_again") == "null"
+
+    fix = Job {
+      ..job,
+      subject: of_customer(lab.ann.id, "Gauge 1a"),
+      contributions: contributing(0.09),
+      corrects: x.text_at("id"),
+    }
+
+    y = lab.tom.post("/certificates", with_field(json.encode(fix), "measured_again", "null"))
+    expect y.status() == 201 and y.text_at("uncertainty") == "0.09486833"
+    expect y.json_at("measured_again") == "false"
+  })
+}
+
+test "new work is refused for its standards first, and an amendment for its subject and original" {
+  with_server(() => {
+    (lab, bolt, a) = (Lab(), admit("bolt", "customer"), certified_standard("0.03"))
+    job = Job { subject: of_customer(lab.ann.id, "Gauge 1"), standards: [a] }
+    x = job.send(lab.tom).text_at("id")
+    _ = record_check(a, "failed")
+
+    for_nobody = Job { ..job, subject: of_customer("unknown", "Gauge 1") }
+    for_bolt = Job { ..job, subject: of_customer(bolt.id, "Gauge 1") }
+    renamed = Job { ..job, subject: of_customer(lab.ann.id, "Gauge 2") }
+    expect_refusal_about(for_nobody.send(lab.tom), 409, "failed_standard", a)
+    expect_refusal_about(lab.measure_again(x, for_bolt), 409, "failed_standard", a)
+    expect_refusal_about(lab.measure_again(x, renamed), 409, "failed_standard", a)
+
+    expect_refusal_about(lab.amend(x, for_nobody), 422, "unknown_customer", "unknown")
+    expect_refusal_about(lab.amend(x, for_bolt), 422, "wrong_original", x)
+    expect_refusal_about(lab.amend(x, job), 409, "flagged_chain", x)
+  })
+}
+
+test "new work with several faults is refused for its figures, its subject and then the rest" {
+  with_server(() => {
+    Bench { lab, x, x_job, .. } = Bench()
+    past = Job { ..x_job, valid_until: "2020-01-01" }
+    for_nobody = Job { ..past, subject: of_customer("unknown") }
+    too_large = Job { ..for_nobody, contributions: contributing(1_000_000_000) }
+    expect_refusal(Job { ..too_large, measured_again: true }.send(lab.tom), 422, "not_a_correction")
+    expect_refusal(too_large.send(lab.tom), 422, "too_large")
+    expect_refusal(for_nobody.send(lab.tom), 422, "unknown_customer")
+    expect_refusal(past.send(lab.tom), 422, "already_expired")
+
+    expect_refusal(lab.measure_again(x, too_large), 422, "too_large")
+    expect_refusal(lab.measure_again(x, for_nobody), 422, "unknown_customer")
+  })
+}
+
+test "an amendment with several faults is refused for its date, standards, flag and then figures" {
+  with_server(() => {
+    Bench { lab, a, b, b1, b_job, .. } = Bench()
+    k = record_check(a, "failed").text_at("id")
+    too_large = Job { ..b_job, contributions: contributing(1_000_000_000) }
+    in_mm = Job { ..too_large, unit: "mm" }
+    on_b = Job { ..in_mm, standards: [b] }
+    later = Job { ..on_b, valid_until: "2099-01-02" }
+    expect_refusal(lab.amend(b1, later), 422, "later_date")
+    expect_refusal(lab.amend(b1, on_b), 422, "different_standards")
+    expect_refusal(lab.amend(b1, in_mm), 409, "flagged_chain")
+
+    expect review_flag(b1, k, "cleared").status() == 201
+    expect_refusal(lab.amend(b1, in_mm), 422, "unit_mismatch")
+    expect_refusal(lab.amend(b1, too_large), 422, "too_large")
+    expect lab.amend(b1, b_job).status() == 201
+    expect_refusal(lab.amend(b1, later), 409, "already_corrected")
   })
 }
