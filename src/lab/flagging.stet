@@ -8,15 +8,13 @@ internal spec fn has_flag(state: State, certificate: Str, check: Str) -> Bool {
 
 // An amendment names its original's standards, but doesn't use them again.
 internal spec fn has_used(certificate: Certificate, standard: Str) -> Bool {
-  certificate.references.any(it => it.standard == standard)
-    and (certificate.corrects is none or certificate.measured_again != false)
+  certificate.references.any(it => it.standard == standard) and certificate.amends() is none
 }
 
 // Whether the certificate cites or amends an earlier one that the check has flagged.
 spec fn rests_on_flagged(state: State, id: Str, certificate: Certificate, check: Str) -> Bool {
   certificate.references.any(it => it.certificate < id and has_flag(state, it.certificate, check))
-    or (certificate.measured_again == false
-      and certificate.corrects is some(original)
+    or (certificate.amends() is some(original)
       and original < id
       and has_flag(state, original, check))
 }
@@ -117,9 +115,10 @@ fn find_suspects(state: State, standard: Str, since: Str) -> Set<Text> {
 }
 
 fn is_suspect(certificate: Certificate, standard: Str, suspects: Set<Text>) -> Bool {
-  is_in_doubt = match certificate.amends() {
-    some(original) => suspects.has(original)
-    none => certificate.references.any(it => it.standard == standard)
+  is_in_doubt = match certificate.kind() {
+    :amendment(original) => suspects.has(original)
+    :fresh | :remeasurement | :other_correction =>
+      certificate.references.any(it => it.standard == standard)
   }
 
   is_in_doubt or certificate.references.any(it => suspects.has(it.certificate))

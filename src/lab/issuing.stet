@@ -19,7 +19,8 @@ pub type Contributions = List<Contribution> where it.size <= 100, "can have at m
 pub type StandardIds = List<Text>
   where 1 <= it.size <= 50 and Set.of(it).size == it.size, "must name 1 to 50 different standards"
 
-// What a technician supplies. The contributions leave out the standards' own uncertainties.
+// What a technician supplies. The contributions leave out the standards' own uncertainties. Leaving
+// out `measured_again` is the same as sending false.
 pub data Draft is Json {
   subject: Subject,
   measurement: Measurement,
@@ -29,6 +30,13 @@ pub data Draft is Json {
   valid_until: Date,
   corrects: Text?,
   measured_again: Bool?,
+}
+
+spec fn Draft.says_measured_again(self) -> Bool { @measured_again == true }
+
+// The original, if this asks for an amendment.
+spec fn Draft.amends(self) -> Text? {
+  if @says_measured_again() { none } else { @corrects }
 }
 
 internal spec fn states_its_doubt(certificate: Certificate) -> Bool {
@@ -60,7 +68,7 @@ spec fn is_as_drafted(certificate: Certificate, draft: Draft) -> Bool {
     standards: _,
     valid_until,
     corrects,
-    measured_again,
+    measured_again: _,
   } = draft
 
   certificate == Certificate {
@@ -71,7 +79,7 @@ spec fn is_as_drafted(certificate: Certificate, draft: Draft) -> Bool {
     contributions,
     valid_until,
     corrects,
-    measured_again: if corrects is none { none } else { some(measured_again == true) },
+    measured_again: if corrects is none { none } else { some(draft.says_measured_again()) },
     outside: none,
   }
 }
@@ -80,7 +88,7 @@ spec fn is_as_drafted(certificate: Certificate, draft: Draft) -> Bool {
 // original had them for an amendment.
 spec fn are_as_named(state: State, references: [Reference], draft: Draft) -> Bool {
   amending.are_to(references, draft.standards)
-    and if draft.corrects is some(original) and draft.measured_again != true {
+    and if draft.amends() is some(original) {
       amending.may_amend(state, original, references, draft.unit)
     } else {
       references.all(it => is_current(state, it, draft.unit))
@@ -114,8 +122,7 @@ spec fn may_save(
 // Whether it's an amendment that would keep a standard in date for longer than its original does.
 spec fn renews_standard(state: State, draft: Draft) -> Bool {
   draft.subject is :standard(_)
-    and draft.measured_again != true
-    and draft.corrects is some(id)
+    and draft.amends() is some(id)
     and state.certificates.row(id) is some(original)
     and draft.valid_until > original.valid_until
 }
@@ -123,14 +130,14 @@ spec fn renews_standard(state: State, draft: Draft) -> Bool {
 // Whether it corrects one instrument's certificate by measuring another.
 spec fn measures_another(state: State, draft: Draft) -> Bool {
   draft.subject is :instrument(measured)
-    and draft.measured_again == true
+    and draft.says_measured_again()
     and draft.corrects is some(id)
     and state.certificates.row(id)?.subject is some(:instrument(was))
     and measured.description != was.description
 }
 
 spec fn is_sound_work(state: State, draft: Draft, references: [Reference], today: Date) -> Bool {
-  (draft.corrects is not none or draft.measured_again != true)
+  (draft.corrects is not none or not draft.says_measured_again())
     and are_as_named(state, references, draft)
     and not renews_standard(state, draft)
     and not measures_another(state, draft)
@@ -173,15 +180,56 @@ pub fn issue(edit state: State, edit tx: Tx, draft: Draft) -> (Text, Certificate
   }
 
   access.permit(tx.role, :issue)
-  if draft.measured_again == true and draft.corrects is none {
-    fail Refusal { reason: :not_a_correction }
+  certificate = match (draft.corrects, draft.measured_again else false) {
+    (none, true) => fail Refusal { reason: :not_a_correction }
+    (none, false) => fresh(state, tx, draft)
+    (some(original), true) => remeasurement(state, tx, draft, original)
+    (some(original), false) => amendment(state, tx, draft, original)
   }
 
-  references = references_for(state, draft)
-  chain.check(state, references, draft.subject, time.date(tx.now))
+  (save(edit state, edit tx, certificate), certificate)
+}
 
+// Each kind of certificate has a function, which makes its refusals in the order that clients get
+// them.
+
+fn fresh(state: State, tx: Tx, draft: Draft) -> Certificate {
+  references = current_references(state, draft)
+  certificate = draw_up(state, tx, draft, references, measured_again: none)
+  check_subject(state, draft.subject)
+  check_in_date(draft.valid_until, time.date(tx.now))
+  certificate
+}
+
+fn remeasurement(state: State, tx: Tx, draft: Draft, original: Str) -> Certificate {
+  references = current_references(state, draft)
+  certificate = draw_up(state, tx, draft, references, measured_again: true)
+  check_subject(state, draft.subject)
+  check_correction(state, draft.subject, is_outside: false, original)
+  check_same_instrument(state, draft.subject, original)
+  certificate
+}
+
+// Its original comes first. If that's the wrong one, its standards and flags are beside the point.
+fn amendment(state: State, tx: Tx, draft: Draft, original: Str) -> Certificate {
+  check_subject(state, draft.subject)
+  check_correction(state, draft.subject, is_outside: false, original)
+  amending.check_date(state, original, draft.valid_until)
+  references = amending.references_for(state, original, draft.standards, draft.unit)
+  draw_up(state, tx, draft, references, measured_again: false)
+}
+
+// It refuses a chain that isn't sound, and then an uncertainty that's too large.
+fn draw_up(
+  state: State,
+  tx: Tx,
+  draft: Draft,
+  take references: List<Reference>,
+  measured_again: Bool?,
+) -> Certificate {
+  chain.check(state, references, draft.subject, time.date(tx.now))
   parts = draft.contributions.map(it => it.uncertainty) + references.map(it => it.uncertainty)
-  certificate = Certificate {
+  Certificate {
     subject: draft.subject,
     measurement: draft.measurement,
     unit: draft.unit,
@@ -190,25 +238,15 @@ pub fn issue(edit state: State, edit tx: Tx, draft: Draft) -> (Text, Certificate
     uncertainty: uncertainty.combine(parts) else fail Refusal { reason: :too_large },
     outside: none,
     corrects: draft.corrects,
-    measured_again: draft.corrects.map(_ => draft.measured_again == true),
+    measured_again,
     valid_until: draft.valid_until,
     issued_at: tx.now,
     issued_by: tx.user_id,
   }
-
-  (save(edit state, edit tx, certificate), certificate)
 }
 
-fn references_for(state: State, draft: Draft) -> List<Reference> {
-  if draft.corrects is some(original) and draft.measured_again != true {
-    // If it's the wrong certificate to correct, its standards and flags are beside the point.
-    check_subject(state, draft.subject)
-    check_correction(state, draft.subject, is_outside: false, original)
-    amending.check_date(state, original, draft.valid_until)
-    amending.references_for(state, original, draft.standards, draft.unit)
-  } else {
-    draft.standards.map(id => reference_to(state, id, draft.unit))
-  }
+fn current_references(state: State, draft: Draft) -> List<Reference> {
+  draft.standards.map(id => reference_to(state, id, draft.unit))
 }
 
 fn reference_to(state: State, id: Str, unit: Unit) -> Reference {
@@ -289,8 +327,14 @@ pub fn record_outside(
   access.permit(tx.role, :record_outside)
   if not state.standards.has(standard) { fail error.not_found() }
 
+  subject = Subject.standard(OwnStandard { standard })
+  match draft.corrects {
+    none => check_in_date(draft.valid_until, time.date(tx.now))
+    some(original) => check_correction(state, subject, is_outside: true, original)
+  }
+
   certificate = Certificate {
-    subject: :standard(OwnStandard { standard }),
+    subject,
     measurement: draft.measurement,
     unit: draft.unit,
     contributions: [Contribution { source: draft.outside.lab, uncertainty: draft.uncertainty }],
@@ -307,33 +351,25 @@ pub fn record_outside(
 }
 
 // Returns the certificate's id.
-fn save(edit state: State, edit tx: Tx, certificate: Certificate) -> Text {
-  check_subject(state, certificate.subject)
-  if certificate.corrects is some(original) {
-    check_correction(state, certificate.subject, certificate.outside is not none, original)
-
-    // Only an amendment may change an instrument's description.
-    if certificate.measured_again == true and certificate.subject != state.cited(original).subject {
-      fail Refusal { reason: :different_instrument, about: original }
-    }
-  } else if certificate.valid_until < time.date(tx.now) {
-    // A correction may have a past date, since its original may have expired, or should have.
-    fail Refusal { reason: :already_expired }
-  }
-
+fn save(edit state: State, edit tx: Tx, certificate: Certificate) -> Text fails nothing {
   id = tx.new_id()
   state.certificates.insert(id, certificate)
   if certificate.subject is :standard(own) {
     _ = state.standards.update(own.standard, standard => {
-      // A correction that measures nothing mustn't displace a newer calibration.
-      is_calibration = certificate.corrects is none or certificate.measured_again == true
-      if is_calibration or certificate.corrects == standard.certificate {
-        standard.certificate = id
-      }
+      if takes_over(certificate, standard.certificate) { standard.certificate = id }
     })
   }
 
   id
+}
+
+// Whether a standard's new certificate takes the place of its current one.
+fn takes_over(certificate: Certificate, current: Text?) -> Bool {
+  match certificate.kind() {
+    :fresh | :remeasurement => true
+    // A correction that measures nothing mustn't displace a newer calibration.
+    :amendment(_) | :other_correction => certificate.corrects == current
+  }
 }
 
 fn check_subject(state: State, subject: Subject) {
@@ -357,4 +393,16 @@ fn check_correction(state: State, subject: Subject, is_outside: Bool, id: Str) {
   }
 
   if state.correction_of(id) is not none { fail Refusal { reason: :already_corrected, about: id } }
+}
+
+// Only an amendment may change an instrument's description.
+fn check_same_instrument(state: State, subject: Subject, original: Str) {
+  if subject != state.cited(original).subject {
+    fail Refusal { reason: :different_instrument, about: original }
+  }
+}
+
+// A correction isn't held to this, since its original may have expired, or should have.
+fn check_in_date(valid_until: Date, today: Date) {
+  if valid_until < today { fail Refusal { reason: :already_expired } }
 }

@@ -16,7 +16,7 @@ internal spec fn issues_soundly(before: State, after: State, today: Date) -> Boo
     if before.certificates.row(id) is none and after.certificates.row(id) is some(certificate) {
       issuing.states_its_doubt(certificate)
         and chain.is_sound_chain(before, certificate.references, certificate.subject, today)
-        and if certificate.measured_again == false and certificate.corrects is some(original) {
+        and if certificate.amends() is some(original) {
           amending.may_amend(before, original, certificate.references, certificate.unit)
         } else {
           certificate.references.all(it => issuing.is_current(before, it, certificate.unit))
@@ -54,9 +54,7 @@ internal spec fn flags_exactly(before: State, after: State) -> Bool {
 // is raised on it too.
 internal spec fn amendments_escape_no_flag(before: State, after: State) -> Bool {
   every id: Text {
-    if after.certificates.row(id) is some(certificate)
-        and certificate.measured_again == false
-        and certificate.corrects is some(original) {
+    if after.certificates.row(id) is some(certificate) and certificate.amends() is some(original) {
       if before.certificates.row(id) is none {
         flagging.has_only_cleared_flags(after, original)
       } else {

@@ -58,13 +58,36 @@ pub data Certificate {
   valid_until: Date,
   issued_at: Moment,
   issued_by: Text,
-  // Only a technician's correction says. Those from before it was asked don't, and are new work.
-  measured_again: Bool? = none,
+  measured_again: Bool? = none,  // Ask `kind` what this means.
 }
 
-// The original, if this is an amendment: the same measurement, written down again.
-pub fn Certificate.amends(self) -> Text? {
+// How a certificate stands to the one that it corrects.
+pub type Kind =
+  // It corrects nothing.
+  | fresh
+  // A technician measured again, on the standards as they stood that day.
+  | remeasurement
+  // A technician wrote this original's measurement down again, and used no standard.
+  | amendment(Str)
+  // It corrects an outside certificate, or was stored before there were amendments.
+  | other_correction
+
+pub fn Certificate.kind(self) -> Kind {
+  original = @corrects else return :fresh
+  measured_again = @measured_again else return :other_correction
+  if measured_again { :remeasurement } else { :amendment(original) }
+}
+
+// The next two are for claims and the store's rules, which check the code that calls `kind`. They
+// read the fields for themselves, so that one slip can't change both sides.
+
+// The original, if this is an amendment.
+internal fn Certificate.amends(self) -> Text? {
   if @measured_again == false { @corrects } else { none }
+}
+
+internal fn Certificate.is_remeasurement(self) -> Bool {
+  @corrects is not none and @measured_again == true
 }
 
 // The standard's id or the customer's, which its certificates are listed under.

@@ -294,7 +294,7 @@ pub State is saved_state.Stored {
       :standard(own) = certificate.subject else return true
       was = before.standards.get(own.standard)?.certificate
       is_latest = certificate.corrects is none
-        or certificate.measured_again == true
+        or certificate.is_remeasurement()
         or certificate.corrects == was
 
       standards.get(own.standard) is some(standard)
