@@ -1,5 +1,5 @@
 // Flags on the certificates that relied on a standard which then failed a check.
-import ./records { Certificate, Flag }
+import ./records { Certificate, Flag, FlagKey }
 import ./state { State }
 
 internal spec fn has_flag(state: State, certificate: Str, check: Str) -> Bool {
@@ -36,14 +36,14 @@ internal spec fn has_flagged_nothing(state: State, check: Str) -> Bool {
 
 // Whether every flag is as it was, apart from any that this check raised.
 internal spec fn has_same_flags_but(state: State, before: State, check: Str) -> Bool {
-  every key: (Text, Text) {
+  every key: FlagKey {
     if key.1 != check { state.flags.row(key) == before.flags.row(key) }
   }
 }
 
 // Whether the only change to the flags is that this one was added to some certificates.
 internal spec fn has_only_added(state: State, before: State, check: Str, flag: Flag) -> Bool {
-  every key: (Text, Text) {
+  every key: FlagKey {
     state.flags.row(key) == before.flags.row(key)
       or (key.1 == check and before.flags.row(key) is none and state.flags.row(key) == flag)
   }

@@ -175,7 +175,7 @@ spec fn has_every_withdrawn_check(state: State) -> Bool {
 
 // This is why a new check starts with no flags.
 spec fn has_every_flags_check(state: State) -> Bool {
-  every key: (Text, Text) {
+  every key: FlagKey {
     if state.flags.row(key) is not none { state.checks.row(key.1) is not none }
   }
 }

@@ -7,7 +7,7 @@ import time
 import server/saved_state { Tx }
 import server/store
 import ./promises
-import ./records { Certificate, Check, Flag, Person, Role, Standard }
+import ./records { Certificate, Check, Flag, FlagKey, Person, Role, Standard }
 import ./rules
 
 pub data PersonIndexes { token_hash: store.Index<Text> }
@@ -39,8 +39,8 @@ pub CheckIndexes is store.Indexes<Text, Check> {
 // `open` has the flags that await review, by certificate.
 pub data FlagIndexes { open: store.Index<Text>, check: store.Index<Text> }
 
-pub FlagIndexes is store.Indexes<(Text, Text), Flag> {
-  fn add_keys(edit self, key: (Text, Text), flag: Flag) {
+pub FlagIndexes is store.Indexes<FlagKey, Flag> {
+  fn add_keys(edit self, key: FlagKey, flag: Flag) {
     if flag.review is none { @open.add(key.0) }
     @check.add(key.1)
   }
@@ -54,8 +54,7 @@ pub type State {
   internal certificates: store.Table<Text, Certificate, store.InMemory, CertificateIndexes> =
     store.Table(),
   internal checks: store.Table<Text, Check, store.InMemory, CheckIndexes> = store.Table(),
-  // A flag's key is its certificate and its check.
-  internal flags: store.Table<(Text, Text), Flag, store.InMemory, FlagIndexes> = store.Table(),
+  internal flags: store.Table<FlagKey, Flag, store.InMemory, FlagIndexes> = store.Table(),
 }
 
 pub State is store.Tables
