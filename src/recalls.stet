@@ -7,9 +7,11 @@ import server/verbs { Verbs }
 import ./checks
 import ./lab/access
 import ./lab/acknowledging
-import ./lab/recalling { Affected, CountDiffers, Expected, Filter, Recall, Recalled, Threshold }
+import ./lab/finding { Filter, Threshold }
+import ./lab/recalling { Affected, Recall, Recalled }
 import ./lab/records { Decision, Justification, Unit }
 import ./lab/reviewing { BulkReview }
+import ./lab/selecting { CountDiffers, Expected }
 import ./lab/state { database }
 import ./lab/statuses { Counts, Status }
 import ./lab/uncertainty { Uncertainty }

@@ -3,9 +3,10 @@
 import error
 import server/saved_state { Tx }
 import ./access
+import ./finding { Filter }
 import ./flagging
-import ./recalling { Expected, Filter }
 import ./records { Acknowledgement, Flag, FlagKey, Justification, Role }
+import ./selecting { Expected }
 import ./state { State }
 
 spec fn may_ask(role: Int, subject: Text?, note: Text?) -> Bool {
@@ -30,13 +31,13 @@ pub fn acknowledge(
   spec wanted = Filter { status: :outstanding, subject: subject else tx.user_id }
   claim succeeds
     == (may_ask(tx.role, subject, note)
-      and recalling.has_wanted(old state, access.writer_for(tx), recall, wanted, expected))
+      and selecting.has_wanted(old state, access.writer_for(tx), recall, wanted, expected))
   claim if succeeds { result == expected } else { identical(state, old state) }
 
   // It acknowledges each wanted flag in the caller's name, and leaves every other as it was.
   claim if succeeds {
     every key: FlagKey {
-      if recalling.is_wanted(old state, access.writer_for(tx), recall, wanted, key) {
+      if finding.is_wanted(old state, access.writer_for(tx), recall, wanted, key) {
         state.flags.row(key) is some(flag)
           and (old state).flags.row(key) == Flag { ..flag, acknowledgement: none }
           and flag.acknowledgement is some(given)
@@ -64,7 +65,7 @@ pub fn acknowledge(
       error.check_field("note", Justification.of(note else ""), "must be 1 to 2,000 bytes of text")
   }
 
-  keys = recalling.select(state, writer, recall, filter, expected)
+  keys = selecting.select(state, writer, recall, filter, expected)
   for key in keys {
     _ = state.flags.update(key, flag => flag.acknowledgement = acknowledgement)
   }

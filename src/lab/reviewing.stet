@@ -5,8 +5,9 @@ import server/saved_state { Tx }
 import server/store { Page }
 import ../paging { Paging }
 import ./access
-import ./recalling { Expected, Filter, Threshold }
+import ./finding { Filter, Threshold }
 import ./records { Decision, Flag, FlagKey, Justification, Review, Role, Subject }
+import ./selecting { Expected }
 import ./state { State }
 
 // Returns the flag as it now is.
@@ -62,13 +63,13 @@ pub fn review_all(edit state: State, tx: Tx, recall: Str, bulk: BulkReview) -> I
   spec wanted = Filter { status: :open, subject: bulk.subject, at_least: bulk.at_least }
   claim succeeds
     == (tx.role == Role.manager.level
-      and recalling.has_wanted(old state, access.writer_for(tx), recall, wanted, bulk.expected))
+      and selecting.has_wanted(old state, access.writer_for(tx), recall, wanted, bulk.expected))
   claim if succeeds { result == bulk.expected } else { identical(state, old state) }
 
   // It gives each wanted flag the manager's review, and leaves every other as it was.
   claim if succeeds {
     every key: FlagKey {
-      if recalling.is_wanted(old state, access.writer_for(tx), recall, wanted, key) {
+      if finding.is_wanted(old state, access.writer_for(tx), recall, wanted, key) {
         (old state).flags.row(key) is some(was) and state.flags.row(key) == reviewed(was, tx, bulk)
       } else {
         state.flags.row(key) == (old state).flags.row(key)
@@ -78,7 +79,7 @@ pub fn review_all(edit state: State, tx: Tx, recall: Str, bulk: BulkReview) -> I
 
   access.permit(tx.role, :review_flag)
   filter = Filter { status: :open, subject: bulk.subject, at_least: bulk.at_least }
-  keys = recalling.select(state, access.writer_for(tx), recall, filter, bulk.expected)
+  keys = selecting.select(state, access.writer_for(tx), recall, filter, bulk.expected)
   for done, key in keys {
     invariant every other: FlagKey {
       state.flags.row(other)
