@@ -1,8 +1,10 @@
 // Finding the flags in a recall that a viewer may see, and those of them that a filter asks for.
 import error
+import server/store { Page }
+import ../paging { Paging }
 import ./access { Viewer }
 import ./reading
-import ./records { FlagKey, Unit }
+import ./records { Certificate, FlagKey, Unit }
 import ./state { State }
 import ./statuses { Status }
 import ./uncertainty { Uncertainty }
@@ -31,56 +33,109 @@ internal fn raised_by(state: State, check: Str) -> List<FlagKey> {
   state.flags.all_with_key(it => it.check, check).keys()
 }
 
-// The flags on a customer's certificates. It doesn't walk anyone else's, or the wait would tell the
-// customer how many there are.
-fn own_flags(state: State, customer: Viewer) -> List<FlagKey> {
+// A customer's flags are only looked for on these. Walking anyone else's certificates or flags
+// would let the wait tell the customer how many there are.
+fn own_certificates(
+  state: State,
+  customer: Viewer,
+) -> store.Iter<Text, Certificate, store.InMemory, store.ByIndex<Text>> {
+  state.certificates.all_with_key(it => it.subject, customer.id)
+}
+
+// Whether a search has to find every flag, or may stop at the first.
+type Extent = all | first
+
+// Whether the viewer may see the flag, and it's in this recall or, with none, in any.
+spec fn is_sought(state: State, viewer: Viewer, recall: Str?, key: FlagKey) -> Bool {
+  is_in(state, viewer, recall else key.1, key)
+}
+
+// A customer's flags in one recall or, with none, in all of them.
+fn own_flags(state: State, customer: Viewer, recall: Str?, extent: Extent) -> List<FlagKey> {
   claim has_no_repeats(result)
-  claim if customer.role is :customer {
-    every key: FlagKey { result.has(key) == is_in(state, customer, key.1, key) }
+  claim every key in result { is_sought(state, customer, recall, key) }
+  claim if customer.role is :customer and (extent is :all or result.is_empty()) {
+    every key: FlagKey { result.has(key) == is_sought(state, customer, recall, key) }
   }
 
   var keys = List<FlagKey>()
-  ids = state.certificates.all_with_key(it => it.subject, customer.id).keys()
+  ids = own_certificates(state, customer).keys()
   for done, id in ids {
     invariant has_no_repeats(keys)
-    invariant if customer.role is :customer {
-      every key: FlagKey {
-        keys.has(key) == (ids[..done].has(key.0) and is_in(state, customer, key.1, key))
-      }
+    invariant every key: FlagKey {
+      keys.has(key) == (ids[..done].has(key.0) and is_sought(state, customer, recall, key))
     }
 
-    invariant every key in keys { ids[..done].has(key.0) }
-
-    keys.append(flags_shown_on(state, customer, id))
+    keys.append(flags_shown_on(state, customer, recall, id))
+    if extent is :first and not keys.is_empty() { return keys }
   }
 
   keys
 }
 
-fn flags_shown_on(state: State, viewer: Viewer, id: Str) -> List<FlagKey> {
+fn flags_shown_on(state: State, viewer: Viewer, recall: Str?, id: Str) -> List<FlagKey> {
   claim has_no_repeats(result)
   claim every key: FlagKey {
-    result.has(key) == (key.0 == id and is_in(state, viewer, key.1, key))
+    result.has(key) == (key.0 == id and is_sought(state, viewer, recall, key))
   }
 
-  keys = state.flags.all().under(id).keys()
+  keys: List<FlagKey> = match recall {
+    some(check) => if state.flags.has((id, check)) { [(id, check)] } else { [] }
+    none => state.flags.all().under(id).keys()
+  }
+
   if keys.is_empty() or viewer.may_read(state.cited(id)) { keys } else { [] }
 }
 
-// The recall's flags that the viewer may see. With none it gets 404, as an unknown id does.
+// This alone decides whether a recall gets 404. One with no flag that the viewer may see does, just
+// as an unknown id does.
+fn search(state: State, viewer: Viewer, recall: Str, extent: Extent) -> List<FlagKey> {
+  claim succeeds == any key: FlagKey { is_in(state, viewer, recall, key) }
+  claim if succeeds and extent is :all { are_flags_in(state, viewer, recall, result) }
+  claim if fails error.Error(refusal) { identical(refusal, error.not_found()) }
+
+  keys = if viewer.role is :customer {
+    own_flags(state, viewer, recall, extent)
+  } else if extent is :all {
+    raised_by(state, recall)
+  } else {
+    state.flags.all_with_key(it => it.check, recall).limit(1).keys()
+  }
+
+  if keys.is_empty() { fail error.not_found() }
+  keys
+}
+
+// The recall's flags that the viewer may see. With none it gets 404.
 internal fn flags_in(state: State, viewer: Viewer, recall: Str) -> List<FlagKey> {
   claim succeeds == any key: FlagKey { is_in(state, viewer, recall, key) }
   claim if succeeds { are_flags_in(state, viewer, recall, result) }
   claim if fails error.Error(refusal) { identical(refusal, error.not_found()) }
 
-  keys = if viewer.role is :customer {
-    own_flags(state, viewer).filter(key => key.1 == recall)
-  } else {
-    raised_by(state, recall)
-  }
+  search(state, viewer, recall, :all)
+}
 
-  if keys.is_empty() { fail error.not_found() }
-  keys
+// Gets 404 just when `flags_in` does, but stops at the first flag.
+internal fn check_has_flag(state: State, viewer: Viewer, recall: Str) {
+  _ = search(state, viewer, recall, :first)
+}
+
+// Pages through the certificates that may have such a flag, oldest first: all of a customer's own,
+// or for staff, the recall's. `to_item` has to look the flag up, and give none if there isn't one.
+// It's given the certificate's id alone, since a customer's walk has no flag's key to give.
+internal fn page_of_candidates<Item: Owned>(
+  state: State,
+  viewer: Viewer,
+  recall: Str,
+  paging: Paging,
+  to_item: fn(Str) -> Item?,
+) -> Page<Item> {
+  if viewer.role is :customer {
+    own_certificates(state, viewer).page<Item>(paging.from, paging.limit, (id, _) => to_item(id))
+  } else {
+    flags = state.flags.all_with_key(it => it.check, recall)
+    flags.page<Item>(paging.from, paging.limit, ((id, _), _) => to_item(id))
+  }
 }
 
 internal fn own_flags_by_recall(state: State, customer: Viewer) -> Map<Text, List<FlagKey>> {
@@ -88,7 +143,7 @@ internal fn own_flags_by_recall(state: State, customer: Viewer) -> Map<Text, Lis
     every recall, keys in result { are_flags_in(state, customer, recall, keys) }
   }
 
-  own_flags(state, customer).group_by(it => it.1)
+  own_flags(state, customer, none, :all).group_by(it => it.1)
 }
 
 // The certificates in this unit that state at least this much.

@@ -70,12 +70,11 @@ pub data Affected { name: Text, counts: Counts }
 // The customers who have a flag in the recall, in the order that they were added.
 pub fn customers(
   state: State,
-  _reader: Staff<Text>,
+  reader: Staff<Text>,
   recall: Str,
   paging: Paging,
 ) -> Page<(Text, Affected)> {
-  keys = finding.raised_by(state, recall)
-  if keys.is_empty() { fail error.not_found() }
+  keys = finding.flags_in(state, access.viewer_for(http.caller_of_staff(reader)), recall)
   by_subject = keys.group_by(key => Text(state.cited(key.0).subject.id()))
   state.people.all().page<(Text, Affected)>(paging.from, paging.limit, (id, person) => {
     (id, Affected { name: person.name, counts: statuses.count(state, try by_subject.get(id)) })
@@ -103,37 +102,18 @@ pub fn certificates(
     }
   }
 
-  if viewer.role is :customer {
-    own = state.certificates.all_with_key(it => it.subject, viewer.id)
-    page = own.page<(Text, Recalled)>(paging.from, paging.limit, (id, _) => {
-      (id, try listed(state, viewer, (id, recall), filter))
-    })
+  page = finding.page_of_candidates<(Text, Recalled)>(state, viewer, recall, paging, id => {
+    (id, try listed(state, viewer, (id, recall), filter))
+  })
 
-    // Any item shows that the recall is theirs, so only an empty page needs the long search.
-    if page.items.is_empty() {
-      if not has_own_flag(state, viewer, recall) { fail error.not_found() }
-    } else {
-      prove is_in(state, viewer, recall, (page.items[0].0, recall))
-    }
-
-    page
+  // Any item shows that the viewer may see the recall, so only an empty page needs a search.
+  if page.items.is_empty() {
+    finding.check_has_flag(state, viewer, recall)
   } else {
-    if state.flags.count_by(it => it.check, recall) == 0 { fail error.not_found() }
-    flags = state.flags.all_with_key(it => it.check, recall)
-    flags.page<(Text, Recalled)>(paging.from, paging.limit, (key, _) => {
-      (key.0, try listed(state, viewer, (key.0, recall), filter))
-    })
-  }
-}
-
-// Like `own_flags`, it goes through all of the customer's certificates and nobody else's.
-fn has_own_flag(state: State, customer: Viewer, recall: Str) -> Bool {
-  claim if customer.role is :customer {
-    result == any key: FlagKey { is_in(state, customer, recall, key) }
+    prove is_in(state, viewer, recall, (page.items[0].0, recall))
   }
 
-  ids = state.certificates.all_with_key(it => it.subject, customer.id).keys()
-  ids.any(id => state.flags.has((id, recall)) and customer.may_read(state.cited(id)))
+  page
 }
 
 fn listed(state: State, viewer: Viewer, key: FlagKey, filter: Filter) -> Recalled? {
