@@ -1,15 +1,14 @@
 // The routes that issue and show certificates.
 import json { Json }
-import time { Date }
 import server/http { Created, Reply, Request, Response, SignedIn, Staff }
+import server/saved_state
 import server/verbs { Verbs }
 import ./lab/access
 import ./lab/issuing { Draft, OutsideDraft }
 import ./lab/reading { Issued }
-import ./lab/records { Measurement, Name, Outside, Unit }
+import ./lab/records { Certificate }
 import ./lab/refusals { Refusal }
-import ./lab/state { database }
-import ./lab/uncertainty { Uncertainty }
+import ./lab/state { State, database }
 import ./paging { Listing, Paging, listing }
 import ./views { CertificateView }
 
@@ -41,64 +40,34 @@ fn show(caller: SignedIn<Text>, request: Request, id: Str) -> CertificateView {
 }
 
 fn issue(caller: Staff<Text>, request: Request, draft: Draft) -> Response {
-  response = database.write(request, caller, (state, tx) => {
-    (id, certificate) = issuing.issue(edit state, edit tx, draft) catch Refusal(refusal) {
-      return refuse(refusal)
-    }
+  write_certificate(caller, request, (state, tx) => issuing.issue(edit state, edit tx, draft))
+}
 
+fn add_outside(caller: Staff<Text>, request: Request, id: Str, draft: OutsideDraft) -> Response {
+  write_certificate(caller, request, (state, tx) => {
+    issuing.record_outside(edit state, edit tx, id, draft)
+  })
+}
+
+// Makes a change that saves a certificate, and replies with that or with why it was refused.
+fn write_certificate(
+  caller: Staff<Text>,
+  request: Request,
+  save: saved_state.Edit<State, (Text, Certificate), Refusal>,
+) -> Response {
+  response = database.write(request, caller, (state, tx) => {
+    (id, certificate) = save(edit state, edit tx) catch Refusal(refusal) { return refuse(refusal) }
     Created(views.certificate(id, Issued { certificate })).respond()
   })
 
-  up_to_date(response)
+  upgrade_older_repeat(response)
 }
 
-data NewOutsideCertificate is Json {
-  lab: Name,
-  number: Name,
-  measurement: Measurement,
-  unit: Unit,
-  uncertainty: Uncertainty,
-  valid_until: Date,
-  corrects: Text?,
-}
-
-fn add_outside(
-  caller: Staff<Text>,
-  request: Request,
-  id: Str,
-  new: NewOutsideCertificate,
-) -> Response {
-  NewOutsideCertificate { lab, number, measurement, unit, uncertainty, valid_until, corrects } = new
-  draft = OutsideDraft {
-    outside: Outside { lab, number },
-    measurement,
-    unit,
-    uncertainty,
-    valid_until,
-    corrects,
-  }
-
-  response = database.write(request, caller, (state, tx) => {
-    (certificate_id, certificate) = issuing.record_outside(
-      edit state,
-      edit tx,
-      id,
-      draft,
-    ) catch Refusal(refusal) {
-      return refuse(refusal)
-    }
-
-    Created(views.certificate(certificate_id, Issued { certificate })).respond()
-  })
-
-  up_to_date(response)
-}
-
-// A repeated request gets its first reply, which an older build may have saved.
-fn up_to_date(take response: Response) -> Response {
+// A repeated request gets its first reply, which an older release may have saved.
+fn upgrade_older_repeat(take response: Response) -> Response {
   if not response.is_repeat or response.status != 201 { return response }
   saved = response.bytes()?.utf8() else panic("a certificate's reply is plain JSON")
-  http.json(201, views.with_expanded_uncertainty(saved)).as_repeat()
+  http.json(201, views.upgrade_older_reply(saved)).as_repeat()
 }
 
 data RefusalView is Json { error: Text, message: Text, about: Text? }

@@ -176,7 +176,7 @@ test "a repeated request doesn't show a later flag, even after a restart" {
 }
 
 test "a reply that was saved without an expanded uncertainty is repeated with one" {
-  repeated = up_to_date(http.json(201, `{"id":"X","uncertainty":"0.13"}`).as_repeat())
+  repeated = upgrade_older_repeat(http.json(201, `{"id":"X","uncertainty":"0.13"}`).as_repeat())
   expect repeated.status == 201 and repeated.is_repeat
   expect repeated.bytes()?.utf8()
     == `{"id":"X","uncertainty":"0.13","coverage_factor":2,"expanded_uncertainty":"0.26"}`

@@ -77,17 +77,6 @@ pub fn certificate(id: Str, issued: Issued) -> CertificateView {
   }
 }
 
-// Gives a certificate's JSON the two fields that older builds didn't write.
-pub fn with_expanded_uncertainty(saved: Str) -> Text {
-  var shown = json.Tree.read_json(saved) else panic("a certificate was shown as JSON")
-  uncertainty = json.try_decode<Stated>(saved)?.uncertainty else panic("it had an uncertainty")
-  _ = shown.put("coverage_factor", :number(json.Number.from_int(coverage_factor)))
-  _ = shown.put("expanded_uncertainty", :text(expand(uncertainty).text()))
-  shown.json()
-}
-
-data Stated is Json { uncertainty: Uncertainty }
-
 fn contribution(stored: Contribution) -> ContributionView {
   ContributionView { source: stored.source, uncertainty: figure(stored.uncertainty) }
 }
@@ -104,3 +93,16 @@ pub fn flag(check: Str, stored: Flag) -> FlagView {
 
 // It's sent as text, since many JSON readers would round a number with this many digits.
 fn figure(uncertainty: Uncertainty) -> Text { uncertainty.text().without_trailing_zeros() }
+
+// The rest is only for repeating a reply that a release from before expanded uncertainties saved.
+
+data OlderReply is Json { uncertainty: Uncertainty }
+
+// Gives a certificate's JSON the two fields that such a release didn't write.
+pub fn upgrade_older_reply(saved: Str) -> Text {
+  var shown = json.Tree.read_json(saved) else panic("a certificate was shown as JSON")
+  uncertainty = json.try_decode<OlderReply>(saved)?.uncertainty else panic("it had an uncertainty")
+  _ = shown.put("coverage_factor", :number(json.Number.from_int(coverage_factor)))
+  _ = shown.put("expanded_uncertainty", :text(expand(uncertainty).text()))
+  shown.json()
+}

@@ -7,7 +7,8 @@ import ./access
 import ./amending
 import ./chain
 import ./records {
-  Certificate, Contribution, Measurement, Outside, OwnStandard, Reference, Role, Subject, Unit,
+  Certificate, Contribution, Measurement, Name, Outside, OwnStandard, Reference, Role, Subject,
+  Unit,
 }
 import ./refusals { Refusal }
 import ./state { State }
@@ -271,8 +272,9 @@ fn reference_to(state: State, id: Str, unit: Unit) -> Reference {
 }
 
 // What a manager copies from another lab's certificate.
-pub data OutsideDraft {
-  outside: Outside,
+pub data OutsideDraft is Json {
+  lab: Name,
+  number: Name,
   measurement: Measurement,
   unit: Unit,
   uncertainty: Uncertainty,
@@ -282,13 +284,14 @@ pub data OutsideDraft {
 
 // Whether it's for this standard, cites nothing, and says all that the other lab's did.
 spec fn is_as_copied(certificate: Certificate, standard: Str, draft: OutsideDraft) -> Bool {
-  OutsideDraft { outside, measurement, unit, uncertainty: stated, valid_until, corrects } = draft
+  OutsideDraft { lab, number, measurement, unit, uncertainty: stated, valid_until, corrects } =
+    draft
   certificate.subject is :standard(own)
     and own.standard == standard
     and certificate.references.is_empty()
     and certificate == Certificate {
       ..certificate,
-      outside,
+      outside: Outside { lab, number },
       measurement,
       unit,
       uncertainty: stated,
@@ -337,10 +340,10 @@ pub fn record_outside(
     subject,
     measurement: draft.measurement,
     unit: draft.unit,
-    contributions: [Contribution { source: draft.outside.lab, uncertainty: draft.uncertainty }],
+    contributions: [Contribution { source: draft.lab, uncertainty: draft.uncertainty }],
     references: [],
     uncertainty: draft.uncertainty,
-    outside: draft.outside,
+    outside: Outside { lab: draft.lab, number: draft.number },
     corrects: draft.corrects,
     valid_until: draft.valid_until,
     issued_at: tx.now,
