@@ -1,55 +1,25 @@
 #!/usr/bin/env python3
 """Runs a recall of 20,000 certificates and 200 customers on the built server, with the longest
-reason and note, and kills the server during bulk reviews. PROGRAM and PORT name the server. Pass a
-number of certificates to try more."""
-import http.client
-import json
-import os
-import subprocess
+reason and note, and kills the server during bulk reviews. Pass a number of certificates to try
+more."""
 import sys
-import threading
 import time
 from concurrent.futures import ThreadPoolExecutor
+
+from serving import MANAGER, Server, job, longest, of_customer
 
 CUSTOMERS = 200
 EACH = (int(sys.argv[1]) if len(sys.argv) > 1 else 20_000) // CUSTOMERS
 FLAGS = EACH * CUSTOMERS
 MOST_SECONDS = 5 * FLAGS / 20_000
-MANAGER = "the-quality-managers-token"
-FIGURES = {"measurement": "1 um high", "unit": "um", "valid_until": "9999-12-31"}
-LONGEST = "\x01" * 2000  # JSON takes six bytes for each of these.
+LONGEST = longest(2000)
 UPHOLD = {"decision": "upheld", "reason": LONGEST, "expect": FLAGS}
-per_thread = threading.local()
-
-
-def start():
-    per_thread.connection = None
-    settings = {**os.environ, "MANAGER_TOKENS": f"quinn:{MANAGER}"}
-    with open("server.log", "a") as log:
-        server = subprocess.Popen(os.environ["PROGRAM"], env=settings, stdout=subprocess.PIPE, stderr=log)
-    assert server.stdout.readline(), "the server didn't start"
-    return server
-
-
-def send(token, path, body=None):
-    if not getattr(per_thread, "connection", None):
-        per_thread.connection = http.client.HTTPConnection("127.0.0.1", int(os.environ["PORT"]), timeout=120)
-    headers = {"authorization": f"Bearer {token}", "content-type": "application/json"}
-    per_thread.connection.request("POST" if body else "GET", path, body and json.dumps(body), headers)
-
-
-def call(token, path, body=None):
-    send(token, path, body)
-    reply = per_thread.connection.getresponse()
-    text = reply.read()
-    assert reply.status == (201 if body else 200), (path, reply.status, text[:300])
-    return json.loads(text)
 
 
 def timed(what, token, path, body=None):
     """Returns the reply, and how many seconds it took."""
     began = time.monotonic()
-    reply = call(token, path, body)
+    reply = server.call(token, path, body)
     seconds = time.monotonic() - began
     print(f"{what} took {seconds:.3f} s")
     assert seconds < MOST_SECONDS
@@ -65,27 +35,23 @@ def counts(**given):
 
 
 def issue(customer):
-    gauge = {"kind": "instrument", "customer": customer["id"], "description": "gauge"}
-    call(tom, "/certificates", {**FIGURES, "subject": gauge, "standards": [standard], "contributions": []})
+    server.call(tom, "/certificates", job(of_customer(customer), [standard]))
 
 
 def begin_recall():
-    failure = call(MANAGER, f"/standards/{standard}/checks", {"outcome": "failed"})
+    failure = server.fail_check(standard)
     assert failure["certificates_flagged"] == FLAGS
     return f"/recalls/{failure['id']}"
 
 
-server = start()
-try:
-    tom = call(MANAGER, "/people", {"name": "Tom", "role": "technician"})["token"]
-    customers = [call(MANAGER, "/people", {"name": f"Customer {n}", "role": "customer"}) for n in range(CUSTOMERS)]
-    standard = call(MANAGER, "/standards", {"name": "block"})["id"]
-    call(MANAGER, f"/standards/{standard}/outside-certificates", {**FIGURES, "lab": "NL", "number": "1", "uncertainty": 3})
+with Server() as server:
+    tom = server.add_person("Tom", "technician")["token"]
+    customers = [server.add_person(f"Customer {n}", "customer") for n in range(CUSTOMERS)]
+    standard = server.certified_standard()
     with ThreadPoolExecutor(16) as pool:
         for _ in pool.map(issue, customers * EACH):
             pass
 
-    per_thread.connection = None  # It may have been idle for too long.
     recall = begin_recall()
     reviewed, review_seconds = timed("the review", MANAGER, f"{recall}/reviews", UPHOLD)
     assert reviewed == {"count": FLAGS}
@@ -102,26 +68,22 @@ try:
     path = f"{recall}/acknowledgements"
     timed("the manager's acknowledgement", MANAGER, path, {"subject": first["id"], "note": LONGEST, "expect": EACH})
     for customer in customers[1:]:
-        assert call(customer["token"], path, {"expect": EACH}) == {"count": EACH}
+        assert server.call(customer["token"], path, {"expect": EACH}) == {"count": EACH}
 
     # Each kill comes later in its review, and the last is after the reply.
     interrupted = begin_recall()
     for share in [0.25, 0.5, 0.75, 1, None]:
-        send(MANAGER, f"{interrupted}/reviews", UPHOLD)
+        connection = server.send(MANAGER, f"{interrupted}/reviews", UPHOLD)
         if share is None:
-            assert per_thread.connection.getresponse().status == 201
+            assert connection.getresponse().status == 201
         else:
             time.sleep(review_seconds * share)
-        server.kill()
-        server.wait()
-        server = start()
-        found = call(MANAGER, interrupted)["counts"]
+        server.kill_and_restart()
+        found = server.call(MANAGER, interrupted)["counts"]
         if found == counts(outstanding=FLAGS):
             interrupted = begin_recall()
         else:
             assert found == counts(open=FLAGS) and share is not None, found
 
-    closed = call(MANAGER, recall)
+    closed = server.call(MANAGER, recall)
     assert closed["is_closed"] and closed["counts"] == counts(acknowledged=FLAGS)
-finally:
-    server.kill()
