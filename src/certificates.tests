@@ -64,7 +64,7 @@ test "the uncertainty takes in each standard's own, and a later calibration does
     expect issued.text_at("uncertainty") == "21"  // the root of 4² + 5² + 20²
 
     expect record_outside(working, outside_body("0")).status() == 201
-    expect lab.ann.client.get("/certificates/{issued.text_at("id")}").body == issued.body
+    expect lab.acme.client.get("/certificates/{issued.text_at("id")}").body == issued.body
     expect lab.certify([working]).text_at("uncertainty") == "4"
   })
 }
@@ -72,8 +72,8 @@ test "the uncertainty takes in each standard's own, and a later calibration does
 test "a certificate needs a technician, a known subject and certified standards in its unit" {
   with_server(() => {
     (lab, block) = (Lab(), certified_standard())
-    job = Job { subject: of_customer(lab.ann.id), standards: [block] }
-    expect job.send(manager()).status() == 403 and job.send(lab.ann.client).status() == 403
+    job = Job { subject: of_customer(lab.acme.id), standards: [block] }
+    expect job.send(manager()).status() == 403 and job.send(lab.acme.client).status() == 403
 
     expect lab.certify([]).status() == 400 and lab.certify([block, block]).status() == 400
     expect_refusal(lab.certify([block, "unknown"]), 422, "unknown_standard")
@@ -85,34 +85,34 @@ test "a certificate needs a technician, a known subject and certified standards 
       expect_refusal(Job { ..job, subject: of_customer(id) }.send(lab.tom), 422, "unknown_customer")
     }
 
-    expect lab.ann.client.get("/certificates").int_at("items.size") == 0
+    expect lab.acme.client.get("/certificates").int_at("items.size") == 0
   })
 }
 
 test "a customer reads only their own certificates" {
   with_server(() => {
-    (lab, bo) = (Lab(), admit("bo", "customer").client)
+    (lab, bolt) = (Lab(), admit("bolt", "customer").client)
     issued = lab.certify([certified_standard()])
     (id, of_block) = (issued.text_at("id"), issued.text_at("standards.0.certificate"))
-    listed = lab.ann.client.get("/certificates")
+    listed = lab.acme.client.get("/certificates")
     expect listed.int_at("items.size") == 1 and listed.text_at("items.0.id") == id
-    expect lab.ann.client.get("/certificates/{of_block}").status() == 404
+    expect lab.acme.client.get("/certificates/{of_block}").status() == 404
 
-    expect bo.get("/certificates/{id}").status() == 404
+    expect bolt.get("/certificates/{id}").status() == 404
     for query in [
       "",
-      "?subject={lab.ann.id}",
+      "?subject={lab.acme.id}",
       "?subject={issued.text_at("standards.0.standard")}",
     ] {
-      expect bo.get("/certificates{query}").int_at("items.size") == 0
+      expect bolt.get("/certificates{query}").int_at("items.size") == 0
     }
   })
 }
 
 test "a certificate says all that was sent for it, and who issued it and when" {
   with_server(() => {
-    (tom, ann, block) =
-      (admit("tom", "technician"), admit("ann", "customer"), add_standard("block"))
+    (tom, acme, block) =
+      (admit("tom", "technician"), admit("acme", "customer"), add_standard("block"))
     outside = record_outside(block, outside_body("12", "2029-05-06"))
     expect outside.json_at("subject") == json.encode(of_standard(block))
     expect outside.json_at("outside") == `{"lab":"National Lab","number":"N-1"}`
@@ -121,7 +121,7 @@ test "a certificate says all that was sent for it, and who issued it and when" {
     expect outside.text_at("issued_by") == "quinn"
 
     job = Job {
-      subject: of_customer(ann.id),
+      subject: of_customer(acme.id),
       standards: [block],
       contributions: [
         Contribution { source: "drift", uncertainty: 4 },
@@ -130,7 +130,7 @@ test "a certificate says all that was sent for it, and who issued it and when" {
       valid_until: "2028-02-29",
     }
 
-    seen = ann.client.get("/certificates/{job.send(tom.client).text_at("id")}")
+    seen = acme.client.get("/certificates/{job.send(tom.client).text_at("id")}")
     expect seen.json_at("subject") == json.encode(job.subject)
     expect seen.text_at("measurement") == job.measurement and seen.text_at("unit") == "um"
     expect seen.json_at("contributions")
@@ -145,7 +145,7 @@ test "a certificate says all that was sent for it, and who issued it and when" {
 test "a repeated request gets its first reply" {
   with_server(() => {
     (lab, block) = (Lab(), certified_standard())
-    job = Job { subject: of_customer(lab.ann.id), standards: [block], measurement: "<1 \"µm\"\n" }
+    job = Job { subject: of_customer(lab.acme.id), standards: [block], measurement: "<1 \"µm\"\n" }
     for (sender, path, body) in [
       (lab.tom, "/certificates", json.encode(job)),
       (manager(), "/standards/{block}/outside-certificates", outside_body()),
@@ -160,7 +160,7 @@ test "a repeated request gets its first reply" {
 test "a repeated request doesn't show a later flag, even after a restart" {
   with_server(() => {
     (lab, a) = (Lab(), certified_standard("0.03"))
-    job = Job { subject: of_customer(lab.ann.id), standards: [a] }
+    job = Job { subject: of_customer(lab.acme.id), standards: [a] }
     tom = lab.tom.with_header("idempotency-key", "key")
     x = job.send(tom)
     _ = record_check(a, "failed")
@@ -169,7 +169,7 @@ test "a repeated request doesn't show a later flag, even after a restart" {
 
     again = job.send(tom)
     expect again.status() == 201 and again.body == x.body and again.json_at("is_flagged") == "false"
-    listed = lab.ann.client.get("/certificates")
+    listed = lab.acme.client.get("/certificates")
     expect listed.int_at("items.size") == 1 and listed.text_at("items.0.id") == x.text_at("id")
     expect listed.json_at("items.0.is_flagged") == "true"
   })

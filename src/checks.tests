@@ -11,7 +11,7 @@ test "only a manager records a check, and the lab's staff can read a standard's 
     (lab, block) = (Lab(), certified_standard())
     (path, body) = ("/standards/{block}/checks", `{"outcome":"passed","note":"0.1 um off"}`)
     expect lab.tom.post(path, body).status() == 403
-      and lab.ann.client.post(path, body).status() == 403
+      and lab.acme.client.post(path, body).status() == 403
     expect manager().post("/standards/unknown/checks", body).status() == 404
     expect manager().post(path, body).status() == 201
     _ = record_check(block, "failed")
@@ -20,7 +20,7 @@ test "only a manager records a check, and the lab's staff can read a standard's 
     history = lab.tom.get(path)
     expect history.int_at("items.size") == 2 and history.text_at("items.0.note") == "0.1 um off"
     expect history.text_at("items.1.outcome") == "failed"
-    expect lab.ann.client.get(path).status() == 403
+    expect lab.acme.client.get(path).status() == 403
   })
 }
 

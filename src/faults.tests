@@ -55,7 +55,7 @@ test "of two corrections at once, or two reviews, only one is kept" {
     id = lab.certify([block]).text_at("id")
     check = record_check(block, "failed").text_at("id")
     fix = Job {
-      subject: of_customer(lab.ann.id),
+      subject: of_customer(lab.acme.id),
       standards: [certified_standard()],
       corrects: id,
       measured_again: true,
@@ -115,7 +115,7 @@ test "acknowledgements that race each other and a review each take just the one 
 }
 
 fn issue_once(lab: Lab, standard: Str, key: Int) -> Reply {
-  job = Job { subject: of_customer(lab.ann.id), standards: [standard] }
+  job = Job { subject: of_customer(lab.acme.id), standards: [standard] }
   job.send(lab.tom.with_header("idempotency-key", "key-{key}"))
 }
 
@@ -128,7 +128,7 @@ test "whatever fails, an issued certificate is kept, and a retry doesn't issue i
     }
 
     for key in 0..2 { expect issue_once(lab, block, key).status() == 201 }
-    expect lab.ann.client.get("/certificates").int_at("items.size") == 2
+    expect lab.acme.client.get("/certificates").int_at("items.size") == 2
   })
 }
 

@@ -11,10 +11,10 @@ test "only a manager reviews a flag, and only once, and its customer sees why" {
     (lab, block) = (Lab(), certified_standard())
     id = lab.certify([block]).text_at("id")
     check = record_check(block, "failed").text_at("id")
-    expect lab.tom.get("/open-flags").text_at("items.0.subject.customer") == lab.ann.id
-    expect lab.ann.client.get("/open-flags").status() == 403
+    expect lab.tom.get("/open-flags").text_at("items.0.subject.customer") == lab.acme.id
+    expect lab.acme.client.get("/open-flags").status() == 403
 
-    for client in [lab.tom, lab.ann.client] {
+    for client in [lab.tom, lab.acme.client] {
       expect review_flag(id, check, "cleared", client).status() == 403
     }
 
@@ -23,7 +23,7 @@ test "only a manager reviews a flag, and only once, and its customer sees why" {
     expect_refusal(review_flag(id, check, "cleared"), 409, "already_reviewed")
     expect lab.tom.get("/open-flags").int_at("items.size") == 0
 
-    seen = lab.ann.client.get("/certificates/{id}")
+    seen = lab.acme.client.get("/certificates/{id}")
     expect seen.json_at("is_flagged") == "true"
     expect seen.text_at("flags.0.review.reason") == "The drift was measured."
   })

@@ -15,14 +15,14 @@ import ./scenes {
 
 // A customer with a corrected certificate, and flags of every status.
 fn set_up_customer(name: Str) -> Customer {
-  lab = Lab { tom: admit("technician", "technician").client, ann: admit(name, "customer") }
+  lab = Lab { tom: admit("technician", "technician").client, acme: admit(name, "customer") }
   spare = admit("spare", "technician")
   expect manager().post("/people/{spare.id}/token", "").status() == 201
 
   primary = certified_standard()
   expect correct_outside(primary, certificate_of(primary)).status() == 201
   job = Job {
-    subject: :instrument(Instrument { customer: lab.ann.id, description: "{name}'s micrometer" }),
+    subject: :instrument(Instrument { customer: lab.acme.id, description: "{name}'s micrometer" }),
     standards: [lab.standard_on([primary])],
   }
 
@@ -36,17 +36,17 @@ fn set_up_customer(name: Str) -> Customer {
   verdict = Verdict {
     decision: "upheld",
     expected: 3,
-    subject: lab.ann.id,
+    subject: lab.acme.id,
     min_uncertainty: "1",
     unit: "um",
   }
 
   recalls = List.filled_by(2, _ => record_check(primary, "failed").text_at("id"))
   for recall in recalls { expect_changed(verdict.send(recall), 3) }
-  expect_changed(acknowledge_own(recalls[0], lab.ann.client, 1), 1)
+  expect_changed(acknowledge_own(recalls[0], lab.acme.client, 1), 1)
 
   Customer {
-    people: [lab.ann.client],
+    people: [lab.acme.client],
     staff: [manager(), lab.tom],
     staff_only: [
       "/people/*",
@@ -68,50 +68,54 @@ test "no sequence of requests breaks a rule" (seed: request_search.Seed) with sc
   request_search.run(with_server, seed, set_up_customer)
 }
 
-test "no other customer can tell that Ann has a certificate" with scenarios {
+test "no other customer can tell that Acme has a certificate" with scenarios {
   set_time_limit(120s)
   two_worlds.run(with_server, worlds => {
-    (lab, bo, block) = (Lab(), admit("bo", "customer"), certified_standard())
-    _ = Lab { ..lab, ann: bo }.certify([block])
-    _ = worlds.secretly(owner: lab.tom, outsiders: [bo.client, anonymous()], () => lab.certify([
+    (lab, bolt, block) = (Lab(), admit("bolt", "customer"), certified_standard())
+    _ = lab.certify_for(bolt, [block])
+    _ = worlds.secretly(owner: lab.tom, outsiders: [bolt.client, anonymous()], () => lab.certify([
       block,
     ]))
 
     // One recall has both customers' certificates.
     recall = record_check(block, "failed").text_at("id")
-    expect_changed(Verdict { decision: "upheld", expected: 1, subject: bo.id }.send(recall), 1)
-    expect_changed(acknowledge_own(recall, bo.client, 1), 1)
+    expect_changed(Verdict { decision: "upheld", expected: 1, subject: bolt.id }.send(recall), 1)
+    expect_changed(acknowledge_own(recall, bolt.client, 1), 1)
   })
 }
 
-test "no other customer can tell that Ann's certificate was flagged, reviewed, acknowledged or corrected"
+test "no other customer can tell that Acme's certificate was flagged, reviewed, acknowledged or corrected"
     with scenarios {
   set_time_limit(120s)
   secret = each("flagged", "reviewed", "acknowledged", "corrected")
   two_worlds.run(with_server, worlds => {
-    (lab, bo) = (Lab(), admit("bo", "customer"))
-    (of_both, only_anns) = (certified_standard(), certified_standard())
-    _ = Lab { ..lab, ann: bo }.certify([of_both])
-    id = lab.certify([of_both, only_anns]).text_at("id")
+    (lab, bolt) = (Lab(), admit("bolt", "customer"))
+    (of_both, only_acmes) = (certified_standard(), certified_standard())
+    _ = lab.certify_for(bolt, [of_both])
+    id = lab.certify([of_both, only_acmes]).text_at("id")
     check = record_check(of_both, "failed").text_at("id")
     upheld = record_check(of_both, "failed").text_at("id")
     expect_changed(review_in_bulk(upheld, "upheld", 2), 2)
 
     fix = Job {
-      subject: of_customer(lab.ann.id),
-      standards: [only_anns],
+      subject: of_customer(lab.acme.id),
+      standards: [only_acmes],
       corrects: id,
       measured_again: true,
     }
 
-    _ = worlds.secretly(owner: manager(), outsiders: [bo.client, anonymous()], () => match secret {
-      "flagged" => record_check(only_anns, "failed")
-      "reviewed" => review_flag(id, check, "cleared")
-      "acknowledged" => acknowledge_for(upheld, lab.ann.id, "telephoned", 1)
-      else => fix.send(lab.tom)
-    })
+    _ = worlds.secretly(
+      owner: manager(),
+      outsiders: [bolt.client, anonymous()],
+      () => match secret {
+        "flagged" => record_check(only_acmes, "failed")
+        "reviewed" => review_flag(id, check, "cleared")
+        "acknowledged" => acknowledge_for(upheld, lab.acme.id, "telephoned", 1)
+        else => fix.send(lab.tom)
+      },
+    )
 
-    expect_count_differs(acknowledge_own(upheld, bo.client, 2), 1)
-    expect_changed(acknowledge_own(upheld, bo.client, 1), 1)
+    expect_count_differs(acknowledge_own(upheld, bolt.client, 2), 1)
+    expect_changed(acknowledge_own(upheld, bolt.client, 1), 1)
   })
 }

@@ -10,7 +10,7 @@ test "only a manager adds people, and nobody adds a manager" {
     expect anonymous().post("/people", new_customer).status() == 401
     expect with_token("eve", "a-token-that-nobody-issued").post("/people", new_customer).status()
       == 401
-    expect admit("ann", "customer").client.post("/people", new_customer).status() == 403
+    expect admit("acme", "customer").client.post("/people", new_customer).status() == 403
     expect admit("tom", "technician").client.post("/people", new_customer).status() == 403
     expect manager().post("/people", `{"name":"Eve","role":"manager"}`).status() == 400
     expect manager().post("/people", new_customer).status() == 201
@@ -29,12 +29,12 @@ test "a token outlasts a crash, though it's never written to the disk" {
 
 test "the lab's staff can list people a page at a time, and customers can't" {
   with_server(() => {
-    (ann, tom) = (admit("ann", "customer"), admit("tom", "technician"))
+    (acme, tom) = (admit("acme", "customer"), admit("tom", "technician"))
     first = tom.client.get("/people?limit=1")
-    expect first.int_at("items.size") == 1 and first.text_at("items.0.id") == ann.id
+    expect first.int_at("items.size") == 1 and first.text_at("items.0.id") == acme.id
     second = tom.client.get("/people?limit=1&from={first.text_at("next")}")
     expect second.text_at("items.0.role") == "technician" and second.json_at("next") == "null"
-    expect ann.client.get("/people").status() == 403
+    expect acme.client.get("/people").status() == 403
   })
 }
 

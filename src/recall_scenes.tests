@@ -7,8 +7,8 @@ import ./scenes {
   record_check,
 }
 
-// The Bench, whose customer is Acme here, with two more certificates on B: Bolt's Y of 0.13, and
-// Acme's Z of 1.201041215. Cole has none.
+// The Bench, with two more certificates on B: Bolt's Y of 0.13, and Acme's Z of 1.201041215. Cole
+// has none.
 pub data Works {
   bench: Bench,
   acme: Admitted,
@@ -21,7 +21,7 @@ pub data Works {
 
 pub fn Works.new() -> Works {
   bench = Bench()
-  Lab { tom, ann: acme } = bench.lab
+  Lab { tom, acme } = bench.lab
   (bolt, cole) = (admit("bolt", "customer"), admit("cole", "customer"))
   y_job = Job { ..bench.x_job, subject: of_customer(bolt.id) }
   y = y_job.send(tom).text_at("id")

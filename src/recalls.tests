@@ -60,10 +60,10 @@ test "an upheld flag is outstanding until its certificate is corrected or its st
 
     // B1 is no longer B's certificate, but its flag still needs a review.
     expect record_outside(b).status() == 201
-    expect counts_of(k) == counts(open: 1, outstanding: 1) and not is_closed(k, lab.ann.client)
+    expect counts_of(k) == counts(open: 1, outstanding: 1) and not is_closed(k, lab.acme.client)
     expect lab.measure_again(x, x_job).status() == 201
     expect counts_of(k) == counts(open: 1, replaced: 1)
-    expect is_closed(k, lab.ann.client) and not is_closed(k)
+    expect is_closed(k, lab.acme.client) and not is_closed(k)
 
     expect review_flag(b1, k, "upheld").status() == 201
     expect counts_of(k) == counts(replaced: 2) and is_closed(k)
@@ -138,9 +138,14 @@ test "a bulk review with a filter in its URL clears nobody's flag" {
   with_server(() => {
     (lab, bolt, a) = (Lab(), admit("bolt", "customer"), certified_standard("0.03"))
     _ = lab.certify([a])
-    of_bolt = Lab { ..lab, ann: bolt }.certify([a]).text_at("id")
+    of_bolt = lab.certify_for(bolt, [a]).text_at("id")
     k = record_check(a, "failed").text_at("id")
-    for query in ["?subject={lab.ann.id}", "?min_uncertainty=1&unit=um", "?subjet=x", "?subject="] {
+    for query in [
+      "?subject={lab.acme.id}",
+      "?min_uncertainty=1&unit=um",
+      "?subjet=x",
+      "?subject=",
+    ] {
       for expected in [2, 1] {
         reply = Verdict { decision: "cleared", expected }.send(k, query: query)
         expect counts_of(k) == counts(open: 2)
@@ -148,7 +153,7 @@ test "a bulk review with a filter in its URL clears nobody's flag" {
       }
     }
 
-    expect_changed(Verdict { decision: "cleared", expected: 1, subject: lab.ann.id }.send(k), 1)
+    expect_changed(Verdict { decision: "cleared", expected: 1, subject: lab.acme.id }.send(k), 1)
     expect ids_at("/recalls/{k}/certificates?status=open") == [of_bolt]
   })
 }
@@ -161,7 +166,7 @@ test "an acknowledgement with a filter in its URL is refused, whatever the recal
     expect review_flag(x, k, "upheld").status() == 201
 
     query = "?min_uncertainty=1&unit=um"
-    refused = acknowledge_own(k, lab.ann.client, 1, query)
+    refused = acknowledge_own(k, lab.acme.client, 1, query)
     expect counts_of(k) == counts(outstanding: 1)
     expect_query_refused(refused)
     for recall in [k[..], "unknown"] {
@@ -169,7 +174,7 @@ test "an acknowledgement with a filter in its URL is refused, whatever the recal
       expect reply.status() == 400 and reply.body == refused.body
     }
 
-    expect_changed(acknowledge_own(k, lab.ann.client, 1), 1)
+    expect_changed(acknowledge_own(k, lab.acme.client, 1), 1)
   })
 }
 
@@ -239,14 +244,14 @@ test "a change to many flags refuses any query parameter" (name: Text, value: Te
 test "a replacement that has already expired closes a recall" {
   with_server(() => {
     (lab, a) = (Lab(), certified_standard("0.03"))
-    job = Job { subject: of_customer(lab.ann.id), standards: [a] }
+    job = Job { subject: of_customer(lab.acme.id), standards: [a] }
     x = job.send(lab.tom).text_at("id")
     k = record_check(a, "failed").text_at("id")
     expect review_flag(x, k, "upheld").status() == 201
     _ = record_check(a, "passed")
 
     expect lab.measure_again(x, Job { ..job, valid_until: "2020-01-01" }).status() == 201
-    for reader in [manager(), lab.ann.client] {
+    for reader in [manager(), lab.acme.client] {
       expect is_closed(k, reader) and counts_of(k, reader) == counts(replaced: 1)
     }
   })
@@ -257,7 +262,7 @@ test "a filter that matches nothing gives an empty list, but only in a recall of
     (lab, bolt, a) = (Lab(), admit("bolt", "customer").client, certified_standard("0.03"))
     for _ in 0..2 { expect lab.certify([a]).status() == 201 }
     path = "/recalls/{record_check(a, "failed").text_at("id")}/certificates?status=cleared"
-    for reader in [lab.ann.client, manager()] {
+    for reader in [lab.acme.client, manager()] {
       empty = reader.get(path)
       expect empty.status() == 200 and empty.body == `{"items":[],"next":null}`
     }
@@ -272,11 +277,11 @@ test "an empty filter counts as not sent, but a limit has to be from 1 to 200" {
     (lab, a) = (Lab(), certified_standard("0.03"))
     (x, y) = (lab.certify([a]).text_at("id"), lab.certify([a]).text_at("id"))
     path = "/recalls/{record_check(a, "failed").text_at("id")}/certificates"
-    expect ids_at("{path}?status=&subject=", lab.ann.client) == [x, y]
-    expect ids_at("{path}?limit=1", lab.ann.client) == [x]
-    expect ids_at("{path}?limit=200", lab.ann.client) == [x, y]
+    expect ids_at("{path}?status=&subject=", lab.acme.client) == [x, y]
+    expect ids_at("{path}?limit=1", lab.acme.client) == [x]
+    expect ids_at("{path}?limit=200", lab.acme.client) == [x, y]
     for limit in ["0", "201", ""] {
-      expect lab.ann.client.get("{path}?limit={limit}").status() == 400
+      expect lab.acme.client.get("{path}?limit={limit}").status() == 400
     }
   })
 }

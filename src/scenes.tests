@@ -90,15 +90,17 @@ pub data Job is Json {
 pub fn Job.send(self, by: TestClient) -> Reply { by.post("/certificates", json.encode(self)) }
 
 // A technician and a customer.
-pub data Lab { tom: TestClient, ann: Admitted }
+pub data Lab { tom: TestClient, acme: Admitted }
 
 pub fn Lab.new() -> Lab {
-  Lab { tom: admit("tom", "technician").client, ann: admit("ann", "customer") }
+  Lab { tom: admit("tom", "technician").client, acme: admit("acme", "customer") }
 }
 
-// Tom calibrates an instrument of Ann's.
-pub fn Lab.certify(self, take standards: List<Text>) -> Reply {
-  Job { subject: of_customer(@ann.id), standards }.send(@tom)
+// Tom calibrates an instrument of Acme's.
+pub fn Lab.certify(self, take standards: List<Text>) -> Reply { @certify_for(@acme, standards) }
+
+pub fn Lab.certify_for(self, customer: Admitted, take standards: List<Text>) -> Reply {
+  Job { subject: of_customer(customer.id), standards }.send(@tom)
 }
 
 // Tom calibrates one of the lab's standards.
@@ -118,7 +120,7 @@ pub fn contributing(amount: Uncertainty) -> List<Contribution> {
 }
 
 // A short chain. Standard A has an outside certificate of 0.03, and has passed check P1. Standard B
-// was then calibrated against A, giving B1 of 0.05, and Ann's certificate X of 0.13 was issued on
+// was then calibrated against A, giving B1 of 0.05, and Acme's certificate X of 0.13 was issued on
 // B.
 pub data Bench { lab: Lab, a: Text, b: Text, p1: Text, b1: Text, x: Text, b_job: Job, x_job: Job }
 
@@ -127,7 +129,7 @@ pub fn Bench.new() -> Bench {
   p1 = record_check(a, "passed").text_at("id")
   b_job = Job { subject: of_standard(b), standards: [a], contributions: contributing(0.04) }
   x_job = Job {
-    subject: of_customer(lab.ann.id),
+    subject: of_customer(lab.acme.id),
     standards: [b],
     contributions: contributing(0.12),
   }

@@ -5,7 +5,7 @@ with scenarios
 
 test "a manager registers standards, and only the lab's staff can see them" {
   with_server(() => {
-    (ann, tom) = (admit("ann", "customer").client, admit("tom", "technician").client)
+    (acme, tom) = (admit("acme", "customer").client, admit("tom", "technician").client)
     id = add_standard("gauge block")
     expect tom.get("/standards/{id}").text_at("name") == "gauge block"
     expect tom.get("/standards").text_at("items.0.id") == id
@@ -13,6 +13,6 @@ test "a manager registers standards, and only the lab's staff can see them" {
 
     expect tom.post("/standards", `{"name":"mine"}`).status() == 403
     expect manager().post("/standards", `{"name":" "}`).status() == 400
-    expect ann.get("/standards").status() == 403 and ann.get("/standards/{id}").status() == 403
+    expect acme.get("/standards").status() == 403 and acme.get("/standards/{id}").status() == 403
   })
 }

@@ -27,7 +27,7 @@ test "every reader sees the same expanded uncertainty, alone and in a list" {
     Bench { lab, a, b1, x, .. } = Bench()
     expect_figures(manager().get("/certificates/{certificate_of(a)}"), "0.03", "0.060")
     expect_figures(manager().get("/certificates/{b1}"), "0.05", "0.10")
-    for reader in [lab.ann.client, lab.tom, manager()] {
+    for reader in [lab.acme.client, lab.tom, manager()] {
       seen = reader.get("/certificates/{x}")
       expect_figures(seen, "0.13", "0.26")
       expect seen.text_at("standards.0.uncertainty") == "0.05"
@@ -93,7 +93,7 @@ test "a recall shows the expanded uncertainty, but doesn't filter by it" {
   with_server(() => {
     Bench { lab, b, x, .. } = Bench()
     path = "/recalls/{record_check(b, "failed").text_at("id")}/certificates"
-    for reader in [lab.ann.client, lab.tom, manager()] {
+    for reader in [lab.acme.client, lab.tom, manager()] {
       expect_figures(reader.get(path), "0.13", "0.26", at: "items.0.")
       expect ids_at("{path}?min_uncertainty=0.13&unit=um", reader) == [x]
       expect ids_at("{path}?min_uncertainty=0.2&unit=um", reader).is_empty()

@@ -111,7 +111,7 @@ test "an amendment on a certificate that was measured again is flagged through e
 test "once its chain has expired, a certificate has to be measured again" {
   with_server(() => {
     (lab, block) = (Lab(), certified_standard(valid_until: "2027-03-01"))
-    job = Job { subject: of_customer(lab.ann.id), standards: [block] }
+    job = Job { subject: of_customer(lab.acme.id), standards: [block] }
     original = job.send(lab.tom).text_at("id")
     move_clock(day)
     expect record_outside(block).status() == 201

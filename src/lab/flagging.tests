@@ -10,7 +10,7 @@ with scenarios
 
 fn certificate_on(standard: Str) -> Certificate {
   Certificate {
-    subject: of_customer("ann"),
+    subject: of_customer("acme"),
     measurement: "1 mm",
     unit: "mm",
     contributions: [],
@@ -43,7 +43,7 @@ test "a failure flags the work since the last good check, at any depth, and noth
     expect [direct, of_middle, distant].all(it => scenes.is_flagged(it))
     expect not scenes.is_flagged(earlier) and not scenes.is_flagged(unrelated)
 
-    seen = lab.ann.client.get("/certificates/{distant.text_at("id")}")
+    seen = lab.acme.client.get("/certificates/{distant.text_at("id")}")
     expect seen.text_at("flags.0.check") == failure.text_at("id")
     expect seen.text_at("flags.0.standard") == primary
     expect seen.text_at("uncertainty") == distant.text_at("uncertainty")

@@ -12,7 +12,7 @@ with scenarios
 test "a correction points to its original, whose figures stay as they were" {
   with_server(() => {
     lab = Lab()
-    job = Job { subject: of_customer(lab.ann.id), standards: [certified_standard("3")] }
+    job = Job { subject: of_customer(lab.acme.id), standards: [certified_standard("3")] }
     original = job.send(lab.tom)
     id = original.text_at("id")
     fix = Job { ..job, contributions: [], corrects: id }
@@ -44,9 +44,9 @@ test "only a technician's correction says whether it was measured again" {
 test "a correction can't move a certificate to someone else, or replace another lab's" {
   with_server(() => {
     (lab, block) = (Lab(), certified_standard())
-    job = Job { subject: of_customer(admit("bo", "customer").id), standards: [block] }
-    of_ann = lab.certify([block]).text_at("id")
-    expect_refusal(Job { ..job, corrects: of_ann }.send(lab.tom), 422, "wrong_original")
+    job = Job { subject: of_customer(admit("bolt", "customer").id), standards: [block] }
+    of_acme = lab.certify([block]).text_at("id")
+    expect_refusal(Job { ..job, corrects: of_acme }.send(lab.tom), 422, "wrong_original")
     expect_refusal(Job { ..job, corrects: "unknown" }.send(lab.tom), 422, "unknown_original")
 
     other = certified_standard()
@@ -85,7 +85,7 @@ test "a correction that's measured again needs a sound chain, and leaves its ori
     original = lab.certify([block])
     _ = record_check(block, "failed")
     fix = Job {
-      subject: of_customer(lab.ann.id),
+      subject: of_customer(lab.acme.id),
       standards: [block],
       corrects: original.text_at("id"),
       measured_again: true,
@@ -158,13 +158,13 @@ test "measuring a standard again replaces its flagged certificate, even by corre
 test "only measuring the same instrument again settles its flag, and an amendment may rename it" {
   with_server(() => {
     (lab, bolt, a) = (Lab(), admit("bolt", "customer"), certified_standard("0.03"))
-    job = Job { subject: of_customer(lab.ann.id, "Gauge 1"), standards: [a] }
+    job = Job { subject: of_customer(lab.acme.id, "Gauge 1"), standards: [a] }
     x = job.send(lab.tom).text_at("id")
     k = record_check(a, "failed").text_at("id")
     expect review_flag(x, k, "upheld").status() == 201
     _ = record_check(a, "passed")
 
-    other = of_customer(lab.ann.id, each("Gauge 2", "gauge 1", "Gauge 1 "))
+    other = of_customer(lab.acme.id, each("Gauge 2", "gauge 1", "Gauge 1 "))
     refused = lab.measure_again(x, Job { ..job, subject: other })
     expect_refusal(refused, 422, "different_instrument")
     expect refused.text_at("about") == x
@@ -175,7 +175,7 @@ test "only measuring the same instrument again settles its flag, and an amendmen
     y = lab.measure_again(x, job).text_at("id")
     expect is_closed(k)
 
-    renamed = Job { ..job, subject: of_customer(lab.ann.id, "Gauge 1, serial 88") }
+    renamed = Job { ..job, subject: of_customer(lab.acme.id, "Gauge 1, serial 88") }
     z = lab.amend(y, renamed).text_at("id")
     expect_refusal(lab.measure_again(y, renamed), 409, "already_corrected")
     expect_refusal(lab.measure_again(z, job), 422, "different_instrument")
@@ -199,13 +199,13 @@ test "measuring a standard again makes that its current certificate, even if it 
 test "a correction whose measured_again is null is an amendment" {
   with_server(() => {
     (lab, a) = (Lab(), certified_standard("0.03"))
-    job = Job { subject: of_customer(lab.ann.id, "Gauge 1"), standards: [a] }
+    job = Job { subject: of_customer(lab.acme.id, "Gauge 1"), standards: [a] }
     x = lab.tom.post("/certificates", with_field(json.encode(job), "measured_again", "null"))
     expect x.json_at("measured_again") == "null"
 
     fix = Job {
       ..job,
-      subject: of_customer(lab.ann.id, "Gauge 1a"),
+      subject: of_customer(lab.acme.id, "Gauge 1a"),
       contributions: contributing(0.09),
       corrects: x.text_at("id"),
     }
@@ -219,13 +219,13 @@ test "a correction whose measured_again is null is an amendment" {
 test "new work is refused for its standards first, and an amendment for its subject and original" {
   with_server(() => {
     (lab, bolt, a) = (Lab(), admit("bolt", "customer"), certified_standard("0.03"))
-    job = Job { subject: of_customer(lab.ann.id, "Gauge 1"), standards: [a] }
+    job = Job { subject: of_customer(lab.acme.id, "Gauge 1"), standards: [a] }
     x = job.send(lab.tom).text_at("id")
     _ = record_check(a, "failed")
 
     for_nobody = Job { ..job, subject: of_customer("unknown", "Gauge 1") }
     for_bolt = Job { ..job, subject: of_customer(bolt.id, "Gauge 1") }
-    renamed = Job { ..job, subject: of_customer(lab.ann.id, "Gauge 2") }
+    renamed = Job { ..job, subject: of_customer(lab.acme.id, "Gauge 2") }
     expect_refusal_about(for_nobody.send(lab.tom), 409, "failed_standard", a)
     expect_refusal_about(lab.measure_again(x, for_bolt), 409, "failed_standard", a)
     expect_refusal_about(lab.measure_again(x, renamed), 409, "failed_standard", a)

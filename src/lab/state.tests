@@ -11,7 +11,7 @@ const new_id = "z"
 
 fn certificate_citing(cited: [Str], issued_by: Str = "me") -> Certificate {
   Certificate {
-    subject: of_customer("ann"),
+    subject: of_customer("acme"),
     measurement: "1 mm",
     unit: "mm",
     contributions: [],
@@ -35,7 +35,7 @@ fn outside_certificate(subject: Subject, corrects: Text? = none) -> Certificate 
   Certificate { ..certificate_citing([]), subject, outside, corrects }
 }
 
-const ann = Person { name: "Ann", role: :customer, token_hash: "hash" }
+const acme = Person { name: "Acme", role: :customer, token_hash: "hash" }
 
 const block = Standard { name: "block" }
 const failed_block = Standard { ..block, is_in_service: false }
@@ -60,7 +60,7 @@ const cleared = Flag {
 // Whether the rules let this role make this edit, in a lab that has a row or two of each kind.
 fn is_allowed(role: Role, make_edit: fn(edit State)) -> Bool {
   var before = State {}
-  before.people.put("ann", ann)
+  before.people.put("acme", acme)
   before.standards.put("s", block)
   before.standards.put("t", block)
   before.certificates.put("c2", certificate_citing([]))
@@ -104,11 +104,15 @@ test "only a manager adds a person, a standard, a check or a flag, or reviews a 
 
 test "only a person's token ever changes, and only a manager changes it" {
   role = each(Role.all)
-  signed_out = Person { ..ann, token_hash: none }
-  expect is_allowed(role, state => state.people.put("ann", signed_out)) == (role is :manager)
-  expect not is_allowed(role, state => state.people.put("ann", Person { ..ann, name: "Bo" }))
-  expect not is_allowed(role, state => state.people.put("ann", Person { ..ann, role: :technician }))
-  expect not is_allowed(role, state => state.people.remove("ann"))
+  signed_out = Person { ..acme, token_hash: none }
+  expect is_allowed(role, state => state.people.put("acme", signed_out)) == (role is :manager)
+  expect not is_allowed(role, state => state.people.put("acme", Person { ..acme, name: "Bolt" }))
+  expect not is_allowed(role, state => state.people.put("acme", Person {
+    ..acme,
+    role: :technician,
+  }))
+
+  expect not is_allowed(role, state => state.people.remove("acme"))
 }
 
 test "a manager begins a chain and a technician adds to it, each in their own name" {
@@ -198,7 +202,7 @@ fn may_change_flag(role: Role, was: Flag, flag: Flag, customer: Str = "me") -> B
 }
 
 test "a flag is acknowledged by its customer or by a manager with a note, in their own name" {
-  (role, customer, by) = (each(Role.all), each("me", "ann"), each("me", "ann"))
+  (role, customer, by) = (each(Role.all), each("me", "acme"), each("me", "acme"))
   note: Str? = each(none, "told")
   is_entitled = if note is none { role is :customer and customer == "me" } else { role is :manager }
   expect may_change_flag(role, upheld, acknowledged(upheld, note, by), customer)
@@ -256,10 +260,10 @@ test "a certificate only cites earlier ones" {
 
 test "a correction is of the same kind as its original, and for the same standard or customer" {
   (subject, original) =
-    (each(of_customer("ann"), of_customer("bo"), of_customer("u")), each("c2", "u1", "unknown"))
+    (each(of_customer("acme"), of_customer("bolt"), of_customer("u")), each("c2", "u1", "unknown"))
   correction = Certificate { ..certificate_citing([]), subject, corrects: original }
   expect is_allowed(:manager, state => state.certificates.put(new_id, correction))
-    == (subject == of_customer("ann") and original == "c2")
+    == (subject == of_customer("acme") and original == "c2")
 }
 
 test "only an outside certificate for the same standard corrects one" {
@@ -272,7 +276,7 @@ test "only an outside certificate for the same standard corrects one" {
 }
 
 test "an amendment never renews a standard" {
-  (subject, measured_again) = (each(of_standard("u"), of_customer("ann")), each(true, false))
+  (subject, measured_again) = (each(of_standard("u"), of_customer("acme")), each(true, false))
   days = each(-1, 0, 1)
   var before = State {}
   before.standards.put("u", block)
@@ -282,7 +286,7 @@ test "an amendment never renews a standard" {
 
   valid_until = original.valid_until.plus_days(days) else panic("it's near 1970")
   correction = Certificate { ..original, corrects: "c2", measured_again, valid_until }
-  expect (measured_again or days < 1 or subject == of_customer("ann"))
+  expect (measured_again or days < 1 or subject == of_customer("acme"))
     == is_allowed_after(before, :technician, state => {
       state.certificates.put(new_id, correction)
       if measured_again and subject is :standard(_) {
