@@ -1,14 +1,16 @@
 import json
 import server/scenarios { TestClient }
 import ./recall_scenes { Verdict, Works }
-import ./scenes { Bench, Job, certified_standard, manager, outside_body, review_flag, with_server }
+import ./scenes {
+  Bench, Job, certified_standard, manager, outside_body, review_flag, with_field, with_server,
+}
 
 with scenarios
 
 fn expect_takes_null(by: TestClient, path: Str, body: Str, fields: [Str]) {
-  var with_nulls = Text(body.trim_suffix("}"))
-  for field in fields { with_nulls.add(",{json.quote(field)}:null") }
-  expect by.post(path, with_nulls + "}").status() == 201
+  var with_nulls = Text(body)
+  for field in fields { with_nulls = with_field(with_nulls, field, "null") }
+  expect by.post(path, with_nulls).status() == 201
 }
 
 test "each field that a body may leave out may be null instead" {

@@ -54,15 +54,10 @@ test "of two corrections at once, or two reviews, only one is kept" {
     (lab, block) = (Lab(), certified_standard())
     id = lab.certify([block]).text_at("id")
     check = record_check(block, "failed").text_at("id")
-    fix = Job {
-      subject: of_customer(lab.acme.id),
-      standards: [certified_standard()],
-      corrects: id,
-      measured_again: true,
-    }
-
+    job = Job { subject: of_customer(lab.acme.id), standards: [certified_standard()] }
     statuses = simulate(only: [], () => tasks.map_index(4, i => {
-      if i < 2 { fix.send(lab.tom).status() } else { review_flag(id, check, "cleared").status() }
+      reply = if i < 2 { lab.measure_again(id, job) } else { review_flag(id, check, "cleared") }
+      reply.status()
     }))
 
     expect statuses[..2].sorted() == [201, 409] and statuses[2..].sorted() == [201, 409]

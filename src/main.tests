@@ -97,13 +97,7 @@ test "no other customer can tell that Acme's certificate was flagged, reviewed, 
     upheld = record_check(of_both, "failed").text_at("id")
     expect_changed(review_in_bulk(upheld, "upheld", 2), 2)
 
-    fix = Job {
-      subject: of_customer(lab.acme.id),
-      standards: [only_acmes],
-      corrects: id,
-      measured_again: true,
-    }
-
+    job = Job { subject: of_customer(lab.acme.id), standards: [only_acmes] }
     _ = worlds.secretly(
       owner: manager(),
       outsiders: [bolt.client, anonymous()],
@@ -111,7 +105,7 @@ test "no other customer can tell that Acme's certificate was flagged, reviewed, 
         "flagged" => record_check(only_acmes, "failed")
         "reviewed" => review_flag(id, check, "cleared")
         "acknowledged" => acknowledge_for(upheld, lab.acme.id, "telephoned", 1)
-        else => fix.send(lab.tom)
+        else => lab.measure_again(id, job)
       },
     )
 

@@ -6,7 +6,7 @@ import ./recall_scenes {
 }
 import ./scenes {
   Bench, Job, Lab, admit, certified_standard, manager, of_customer, record_check, record_outside,
-  review_flag, with_server,
+  review_flag, with_field, with_server,
 }
 
 with scenarios
@@ -82,8 +82,7 @@ test "a recall lists its certificates as usual, with their statuses, and a custo
 
     expect review_flag(bench.x, k, "upheld").status() == 201
     usual = acme.client.get("/certificates/{bench.x}").body
-    expect acme.client.get(path).json_at("items.0")
-      == usual.trim_suffix("}") + `,"status":"outstanding"}`
+    expect acme.client.get(path).json_at("items.0") == with_field(usual, "status", `"outstanding"`)
   })
 }
 

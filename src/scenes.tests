@@ -66,7 +66,7 @@ pub fn certificate_of(standard: Str) -> Text {
 }
 
 pub fn correct_outside(standard: Str, original: Str, body: Str = outside_body()) -> Reply {
-  record_outside(standard, body.trim_suffix("}") + `,"corrects":"` + original + `"}`)
+  record_outside(standard, with_field(body, "corrects", json.quote(original)))
 }
 
 pub fn of_standard(standard: Str) -> Subject { :standard(OwnStandard { standard }) }

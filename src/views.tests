@@ -3,7 +3,7 @@ import server/scenarios { Reply, kill, start }
 import ./recall_scenes { ids_at }
 import ./scenes {
   Bench, Job, add_standard, certificate_of, contributing, correct_outside, manager, of_standard,
-  outside_body, record_check, record_outside, reread, with_server,
+  outside_body, record_check, record_outside, reread, with_field, with_server,
 }
 
 with scenarios
@@ -107,10 +107,10 @@ test "nobody can send an expanded uncertainty or a coverage factor" {
   with_server(() => {
     Bench { lab, a, x_job, .. } = Bench()
     before = ids_at("/certificates")
-    for ending in [`,"expanded_uncertainty":"0.26"}`, `,"coverage_factor":2}`] {
-      body = json.encode(x_job).trim_suffix("}") + ending
+    for (name, value) in [("expanded_uncertainty", `"0.26"`), ("coverage_factor", "2")] {
+      body = with_field(json.encode(x_job), name, value)
       expect lab.tom.post("/certificates", body).status() == 400
-      expect record_outside(a, outside_body("0.13").trim_suffix("}") + ending).status() == 400
+      expect record_outside(a, with_field(outside_body("0.13"), name, value)).status() == 400
     }
 
     expect ids_at("/certificates") == before

@@ -1,28 +1,11 @@
-import time
 import server/scenarios { move_clock, power_loss, start }
 import ../scenes {
-  Lab, add_standard, certified_standard, expect_refusal, of_customer, record_check, record_outside,
-  reread, with_server,
+  Lab, add_standard, certified_standard, expect_refusal, record_check, record_outside, reread,
+  with_server,
 }
-import ./records { Reference }
+import ./rows { certificate_citing }
 
 with scenarios
-
-fn certificate_on(standard: Str) -> Certificate {
-  Certificate {
-    subject: of_customer("acme"),
-    measurement: "1 mm",
-    unit: "mm",
-    contributions: [],
-    references: [Reference { standard, name: "block", certificate: "c0", uncertainty: 0 }],
-    uncertainty: 0,
-    outside: none,
-    corrects: none,
-    valid_until: time.date(Moment.epoch()),
-    issued_at: Moment.epoch(),
-    issued_by: "tom",
-  }
-}
 
 test "a failure flags the work since the last good check, at any depth, and nothing else" {
   with_server(() => {
@@ -101,8 +84,9 @@ test "work is still flagged in order if the clock goes back during a power cut" 
 
 test "a correction that was stored before there were amendments is still new work" {
   var state = State {}
-  state.certificates.put("c1", certificate_on("other"))
-  state.certificates.put("c2", Certificate { ..certificate_on("block"), corrects: "c1" })
+  state.certificates.put("c1", certificate_citing(["c0"], standard: "other"))
+  on_block = certificate_citing(["c0"], standard: "block")
+  state.certificates.put("c2", Certificate { ..on_block, corrects: "c1" })
   expect find_suspects(state, "other", since: "").keys() == ["c1"]
   expect find_suspects(state, "block", since: "").keys() == ["c2"]
 }

@@ -15,14 +15,14 @@ test "a correction points to its original, whose figures stay as they were" {
     job = Job { subject: of_customer(lab.acme.id), standards: [certified_standard("3")] }
     original = job.send(lab.tom)
     id = original.text_at("id")
-    fix = Job { ..job, contributions: [], corrects: id }
-    correction = fix.send(lab.tom)
+    fix = Job { ..job, contributions: [] }
+    correction = lab.amend(id, fix)
     expect correction.text_at("corrects") == id and correction.text_at("uncertainty") == "3"
 
     link = `"corrected_by":` + correction.json_at("id")
     expect reread(original).body == original.body.replace(`"corrected_by":null`, link)
-    expect_refusal(fix.send(lab.tom), 409, "already_corrected")
-    expect Job { ..fix, corrects: correction.text_at("id") }.send(lab.tom).status() == 201
+    expect_refusal(lab.amend(id, fix), 409, "already_corrected")
+    expect lab.amend(correction.text_at("id"), fix).status() == 201
   })
 }
 
@@ -46,12 +46,12 @@ test "a correction can't move a certificate to someone else, or replace another 
     (lab, block) = (Lab(), certified_standard())
     job = Job { subject: of_customer(admit("bolt", "customer").id), standards: [block] }
     of_acme = lab.certify([block]).text_at("id")
-    expect_refusal(Job { ..job, corrects: of_acme }.send(lab.tom), 422, "wrong_original")
-    expect_refusal(Job { ..job, corrects: "unknown" }.send(lab.tom), 422, "unknown_original")
+    expect_refusal(lab.amend(of_acme, job), 422, "wrong_original")
+    expect_refusal(lab.amend("unknown", job), 422, "unknown_original")
 
     other = certified_standard()
-    of_other = Job { ..job, subject: of_standard(other), corrects: certificate_of(other) }
-    expect_refusal(of_other.send(lab.tom), 422, "wrong_original")
+    of_other = Job { ..job, subject: of_standard(other) }
+    expect_refusal(lab.amend(certificate_of(other), of_other), 422, "wrong_original")
     working = lab.standard_on([block])
     expect_refusal(correct_outside(working, certificate_of(working)), 422, "wrong_original")
   })
@@ -84,16 +84,11 @@ test "a correction that's measured again needs a sound chain, and leaves its ori
     (lab, block) = (Lab(), certified_standard())
     original = lab.certify([block])
     _ = record_check(block, "failed")
-    fix = Job {
-      subject: of_customer(lab.acme.id),
-      standards: [block],
-      corrects: original.text_at("id"),
-      measured_again: true,
-    }
+    (id, job) =
+      (original.text_at("id"), Job { subject: of_customer(lab.acme.id), standards: [block] })
+    expect_refusal(lab.measure_again(id, job), 409, "failed_standard")
 
-    expect_refusal(fix.send(lab.tom), 409, "failed_standard")
-
-    correction = Job { ..fix, standards: [certified_standard()] }.send(lab.tom)
+    correction = lab.measure_again(id, Job { ..job, standards: [certified_standard()] })
     expect is_flagged(original) and not is_flagged(correction)
   })
 }

@@ -1,34 +1,11 @@
 // These break each rule in `State.rules` on purpose. The routes never do, so nothing else would
 // notice if a rule were weakened.
-import time
 import ../scenes { of_customer, of_standard }
-import ./records { Acknowledgement, Outcome, Outside, Reference, Review, Subject }
-
-const now = Moment.epoch()
+import ./records { Acknowledgement, Outcome, Outside, Review, Subject }
+import ./rows { certificate_citing, now }
 
 // It sorts after every id in the lab that `is_allowed` begins with.
 const new_id = "z"
-
-fn certificate_citing(cited: [Str], issued_by: Str = "me") -> Certificate {
-  Certificate {
-    subject: of_customer("acme"),
-    measurement: "1 mm",
-    unit: "mm",
-    contributions: [],
-    references: cited.map(id => Reference {
-      standard: "s",
-      name: "block",
-      certificate: id,
-      uncertainty: 0,
-    }),
-    uncertainty: 0,
-    outside: none,
-    corrects: none,
-    valid_until: time.date(now),
-    issued_at: now,
-    issued_by,
-  }
-}
 
 fn outside_certificate(subject: Subject, corrects: Text? = none) -> Certificate {
   outside = Outside { lab: "National Lab", number: "N-1" }
