@@ -68,17 +68,6 @@ test "new work takes a standard's corrected figures, and never those that were w
   })
 }
 
-test "correcting a standard's older certificate leaves its newer one in use" {
-  with_server(() => {
-    block = certified_standard(valid_until: "2027-03-01")
-    older = certificate_of(block)
-    move_clock(day)
-    newer = scenes.record_outside(block).text_at("id")
-    expect correct_outside(block, older, outside_body("9", "2027-03-01")).status() == 201
-    expect certificate_of(block) == newer
-  })
-}
-
 test "a correction that's measured again needs a sound chain, and leaves its original's flag" {
   with_server(() => {
     (lab, block) = (Lab(), certified_standard())
@@ -126,10 +115,13 @@ test "amending an older certificate, or correcting an older outside one, is no n
     expect lab.amend(b1, Job { ..b_job, contributions: contributing(0.09) }).status() == 201
     expect certificate_of(b) == b2 and x_job.send(lab.tom).text_at("uncertainty") == "0.13"
 
-    c = certified_standard("0.01")
+    // The older one may have expired, and its correction may have a date that has passed.
+    c = certified_standard("0.01", valid_until: each("2027-03-01", "2099-01-01"))
     c1 = certificate_of(c)
+    move_clock(day)
     c2 = scenes.record_outside(c, outside_body("0.02")).text_at("id")
-    expect correct_outside(c, c1, outside_body("0.5")).status() == 201
+    fix = outside_body("0.5", each("2027-03-01", "2099-01-01"))
+    expect correct_outside(c, c1, fix).status() == 201
     expect certificate_of(c) == c2
   })
 }
